@@ -1,0 +1,109 @@
+// What a text teaches: its words, how often each comes, and how often it follows each other word.
+import ./keypad { Key }
+import ./prose
+import ./word { Word, matches }
+
+// A longer start of a word is rarely typed, and keeping them all would take quadratic memory.
+const longest_stem = 16
+
+// The words that were seen in one place, by their ids.
+type Followers { counts: Map<Size, Size> = Map(), total: Size = 0 }
+
+type Entry { id: Size, count: Size = 0, followers: Followers = Followers {} }
+
+// Which words have which keys.
+type Index { words: Map<List<Key>, List<Word>> = Map() }
+  claim every keys, group in @words {
+    every known in group { matches(known, keys) }
+  }
+
+pub type Corpus {
+  entries: Map<Word, Entry> = Map(),
+  openers: Followers = Followers {},
+  index: Index = Index {},
+  stems: Map<List<Key>, Word> = Map(),  // the commonest word that begins with these keys
+  pub readonly word_count: Size = 0,
+}
+
+type Place = opening | after(Word) | interrupted
+
+fn Followers.add(edit self, id: Size) {
+  @counts.get_or_insert(id, 0) += 1
+  @total += 1
+}
+
+fn Index.add(edit self, new: Word) { @words.get_or_insert(new.keys(), []).push(new) }
+
+pub fn Corpus.learn(text: Str) -> Corpus {
+  var corpus = Corpus {}, place = Place.opening
+  prose.each_token(text, token => {
+    place = match token {
+      :word(seen) => {
+        corpus.count_word(place, seen)
+        :after(seen)
+      }
+      :sentence_end => :opening
+      :interruption => :interrupted
+    }
+  })
+
+  corpus.index_words()
+  corpus
+}
+
+fn Corpus.count_word(edit self, place: Place, seen: Word) {
+  next_id = @entries.size
+  edit entry = @entries.get_or_insert(seen, Entry { id: next_id })
+  entry.count += 1
+  id = entry.id
+  @word_count += 1
+  match place {
+    :opening => @openers.add(id)
+    :after(previous) => @entries[previous].followers.add(id)
+    :interrupted => {}
+  }
+}
+
+fn Corpus.index_words(edit self) {
+  for known in @entries.keys().sorted_by(each => -@count(each)) {
+    @index.add(known)
+    keys = known.keys()
+    for size in 1..=min(keys.size, longest_stem) { _ = @stems.get_or_insert(keys[..size], known) }
+  }
+}
+
+pub fn Corpus.vocabulary_size(self) -> Size { @entries.size }
+
+pub fn Corpus.count(self, wanted: Word) -> Size { @entries.get(wanted)?.count else 0 }
+
+// Returns the words that these keys type, commonest first.
+pub fn Corpus.words_for(self, keys: [Key]) -> List<Word> {
+  claim every found in result { matches(found, keys) }
+
+  @index.words.get(keys) else []
+}
+
+// Returns the commonest of the words whose keys begin most like these.
+pub fn Corpus.nearest(self, keys: [Key]) -> Word? {
+  for size in reverse 1..=min(keys.size, longest_stem) {
+    if @stems.get(keys[..size]) is some(found) { return found }
+  }
+
+  none
+}
+
+// How often a pair was seen, out of all the pairs that begin the same way, and how many different
+// pairs those are.
+pub data PairCount { seen: Size, out_of: Size, kinds: Size }
+
+// If `previous` is none, this counts the sentences that open with `next`.
+pub fn Corpus.pair(self, previous: Word?, next: Word) -> PairCount {
+  some(first) = previous else return @count_among(@openers, next)
+  entry = @entries.get(first) else return PairCount { seen: 0, out_of: 0, kinds: 0 }
+  @count_among(entry.followers, next)
+}
+
+fn Corpus.count_among(self, followers: Followers, next: Word) -> PairCount {
+  seen = if @entries.get(next) is some(entry) { followers.counts.get(entry.id) else 0 } else { 0 }
+  PairCount { seen, out_of: followers.total, kinds: followers.counts.size }
+}

@@ -1,0 +1,29 @@
+fn tokens(text: Str) -> Text {
+  var shown = List<Text>()
+  each_token(text, token => shown.push(match token {
+    :word(found) => found.text()
+    :sentence_end => "."
+    :interruption => "/"
+  }))
+
+  shown.join(" ")
+}
+
+test "sentences end at their marks and at a blank line" {
+  expect tokens("Go home! Now?") == "go home . now ."
+  expect tokens("A title\r\n \r\nOne line,\r\nand the next") == "a title . one line and the next"
+}
+
+test "curly apostrophes and accents are typed as plain ones" {
+  expect tokens("“Don’t” café cafe\u{301} NAÏVE") == "don't cafe cafe naive"
+}
+
+test "what can't be typed separates its neighbors" {
+  expect tokens("room 101 is; дом r2d2 well-fed") == "room / is / / / well fed"
+}
+
+test "any text gives only words that have letters" (text: Text) {
+  each_token(text, token => {
+    if token is :word(found) { expect not found.letters.is_empty() }
+  })
+}
