@@ -1,5 +1,7 @@
 // Short ways to write keys and words in tests.
+import ./corpus { Corpus }
 import ./keypad { Key }
+import ./lexicon { Lexicon }
 import ./word { Word }
 
 pub fn keys_for(typed: Str) -> List<Key> {
@@ -7,3 +9,17 @@ pub fn keys_for(typed: Str) -> List<Key> {
 }
 
 pub fn word_for(text: Str) -> Word { Word.parse(text) else panic("{text} isn't a word") }
+
+pub fn text_of(words: [Word]) -> Text { words.map(each => each.text()).join(" ") }
+
+pub fn lexicon_of(text: Str) -> Lexicon { Lexicon.new(Corpus.learn(text)) }
+
+// These share their keys: good, home, gone and hood; book, cook and cool; cat and bat; go and in;
+// he and if.
+pub fn small_lexicon() -> Lexicon {
+  lexicon_of("""
+    Good dog. Good dog. Good book. Home is best. Home is where the cat is. Go home. Go home.
+    The cook is in. The cat is cool. The cat is in the hood. The bat has gone. He is in.
+    If the cook has gone, he is home.
+    """)
+}

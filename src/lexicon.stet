@@ -1,0 +1,57 @@
+// The words that the notepad offers, and how surprising each is where it stands.
+import ./corpus { Corpus }
+import ./keypad { Key, Letter, key_of }
+import ./search { Cost }
+import ./word { Word, matches }
+
+// The corpus is shared, because the whole state of the program is copied at each key.
+pub type Lexicon { corpus: Frozen<Corpus> }
+
+pub fn Lexicon.new(take learned: Corpus) -> Lexicon { Lexicon { corpus: Frozen.of(learned) } }
+
+pub fn Lexicon.count(self, wanted: Word) -> Size { @corpus.value.count(wanted) }
+
+pub fn Lexicon.knows(self, wanted: Word) -> Bool { @count(wanted) > 0 }
+
+// Returns the known words for these keys, commonest first, or else one guess.
+pub fn Lexicon.offers(self, keys: [Key]) -> List<Word> {
+  claim result.size > 0
+  claim every offer in result { matches(offer, keys) }
+
+  known = @corpus.value.words_for(keys)
+  if known.is_empty() { [@guess(keys)] } else { known }
+}
+
+// A guess is usually a word that's half typed, so it follows the nearest word as far as it can.
+fn Lexicon.guess(self, keys: [Key]) -> Word {
+  claim matches(result, keys)
+
+  hint = @corpus.value.nearest(keys)
+  Word { letters: List.filled_by(keys.size, at => letter_for(keys[at], hint?.letters.get(at))) }
+}
+
+fn letter_for(key: Key, hint: Letter?) -> Letter {
+  claim key_of(result) == key
+
+  if hint is some(letter) and key_of(letter) == key { letter } else { key.commonest }
+}
+
+// Returns the surprise of `next` after `previous`, or at the start of a sentence, in thousandths of
+// a bit. Surprises add up where chances would multiply, so the likeliest reading has the least.
+//
+// The chance is Witten and Bell's: the more different words have followed `previous`, the more is
+// left for a pair that was never seen.
+pub fn Lexicon.surprise(self, previous: Word?, next: Word) -> Cost {
+  pair = @corpus.value.pair(previous, next)
+  if pair.out_of == 0 { return surprise_of(@chance(next)) }
+  surprise_of((F64(pair.seen) + F64(pair.kinds) * @chance(next)) / F64(pair.out_of + pair.kinds))
+}
+
+// Every word counts once more than it was seen, so that an unknown one has a chance too.
+fn Lexicon.chance(self, wanted: Word) -> F64 {
+  F64(@count(wanted) + 1) / F64(@corpus.word_count + @corpus.value.vocabulary_size() + 1)
+}
+
+fn surprise_of(chance: F64) -> Cost {
+  Cost((-1000.0 * chance.log2()).round().to_int() else panic("every word has some chance"))
+}

@@ -1,0 +1,42 @@
+import ./helpers { keys_for, small_lexicon, text_of }
+
+fn choices_for(known: Lexicon, typed: Str) -> List<List<Word>> {
+  typed.words().map(each => known.offers(keys_for(each)))
+}
+
+fn read_keys(typed: Str) -> Text {
+  known = small_lexicon()
+  text_of(likeliest(known, choices_for(known, typed)))
+}
+
+test "a later word changes the reading of an earlier one" {
+  expect read_keys("4663") == "good"
+  expect read_keys("4663 47") == "home is"
+  expect read_keys("4663 364") == "good dog"
+}
+
+test "an earlier word changes the reading of a later one" {
+  expect read_keys("46 4663") == "go home"
+  expect read_keys("427 4663") == "has gone"
+}
+
+fn total_surprise(known: Lexicon, words: [Word]) -> Int {
+  var total = 0
+  for at, next in words { total += known.surprise(words.get(at - 1), next) }
+  total
+}
+
+fn every_reading(choices: [List<Word>]) -> List<List<Word>> {
+  [first, ..] = choices else return [[]]
+  every_reading(choices[1..]).flat_map(rest => first.map(one => [one] + rest))
+}
+
+type Typed = good | book | cat | go | he | the | has | zzz
+type ShortSentence = List<Typed> where it.size <= 5
+
+test "no other reading is likelier" (typed: ShortSentence) {
+  known = small_lexicon()
+  choices = choices_for(known, typed.map(each => each.name).join(" "))
+  least = every_reading(choices).map(words => total_surprise(known, words)).min()
+  expect total_surprise(known, likeliest(known, choices)) == least
+}
