@@ -2,6 +2,7 @@
 import ./corpus { Corpus }
 import ./keypad { Key }
 import ./lexicon { Lexicon }
+import ./sentence { Sentence }
 import ./word { Word }
 
 pub fn keys_for(typed: Str) -> List<Key> {
@@ -22,4 +23,16 @@ pub fn small_lexicon() -> Lexicon {
     The cook is in. The cat is cool. The cat is in the hood. The bat has gone. He is in.
     If the cook has gone, he is home.
     """)
+}
+
+// Presses the keys for these words, one at a time.
+pub fn sentence_for(known: Lexicon, typed: Str) -> Sentence {
+  var typing = Sentence.new()
+  for at, each in typed.words().list() {
+    for position, key in keys_for(each) {
+      typing.revise(known, at, if position == 0 { :start(key) } else { :extend(key) })
+    }
+  }
+
+  typing
 }

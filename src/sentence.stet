@@ -1,0 +1,162 @@
+// One sentence: the keys that were pressed for each word, and how they read.
+import ./keypad { Key }
+import ./lexicon { Lexicon }
+import ./reading
+import ./word { Word, matches }
+
+pub type Slot {
+  pub readonly keys: List<Key>,
+  pub readonly word: Word,
+  pub readonly is_pinned: Bool,
+}
+  // The word that's shown always matches the keys that were pressed for it.
+  claim @keys.size > 0 and matches(@word, @keys)
+
+pub table Mark | text: Str {
+  period       | "."
+  exclamation  | "!"
+  question     | "?"
+}
+
+// A sentence has ended if it has a mark.
+pub type Sentence { pub readonly slots: List<Slot> = [], pub readonly mark: Mark? = none }
+  claim @mark is none or @slots.size > 0
+
+// A change at one word. `start` puts a new word before it.
+pub type Revision = start(Key) | extend(Key) | erase_key | pin(Word) | unpin
+
+pub type Refusal = ended | pinned | no_word | wrong_keys
+
+// Returns the words that a reading may put here.
+pub fn Slot.choices(self, known: Lexicon) -> List<Word> {
+  claim result.size > 0 and every choice in result { matches(choice, @keys) }
+  claim if @is_pinned { result == [@word] }
+
+  if @is_pinned { [@word] } else { known.offers(@keys) }
+}
+
+fn unpinned_slot(known: Lexicon, take keys: List<Key>) -> Slot {
+  proved require keys.size > 0
+  claim result.keys == keys and not result.is_pinned
+
+  Slot { word: known.offers(keys)[0], keys, is_pinned: false }
+}
+
+pub fn Sentence.new() -> Sentence { Sentence {} }
+
+pub fn Sentence.words(self) -> List<Word> { @slots.map(slot => slot.word) }
+
+// Returns the words as they're written, with a capital at the start and the mark at the end.
+pub fn written(words: [Word], mark: Mark?) -> List<Text> {
+  List.filled_by(words.size, at => {
+    ending = if at == words.size - 1 and mark is some(last) { last.text } else { "" }
+    words[at].text(is_capitalized: at == 0) + ending
+  })
+}
+
+pub fn Sentence.text(self) -> Text { written(@words(), @mark).join(" ") }
+
+// A slot keeps its keys and its pin, and if it's pinned, its word.
+pub spec fn is_kept(before: Slot, after: Slot) -> Bool {
+  after.keys == before.keys
+    and after.is_pinned == before.is_pinned
+    and (not before.is_pinned or after.word == before.word)
+}
+
+// Every slot but the one at `at` is kept, though those after it move along if it came or went.
+pub spec fn keeps_others(before: [Slot], after: [Slot], at: Int, revision: Revision) -> Bool {
+  shift = after.size - before.size
+  first_moved = if revision is :start(_) { at } else { at + 1 }
+  0 <= at <= before.size
+    and at <= after.size
+    and 0 <= first_moved + shift
+    and (every other in 0..at { is_kept(before[other], after[other]) })
+    and every other in first_moved..before.size { is_kept(before[other], after[other + shift]) }
+}
+
+// What a revision does to the slot at `at`.
+spec fn is_carried_out(before: [Slot], after: [Slot], at: Int, revision: Revision) -> Bool {
+  if revision is :start(key) {
+    return after.size == before.size + 1 and 0 <= at < after.size and after[at].keys == [key]
+  }
+
+  if not (0 <= at < before.size) { return false }
+  keys = before[at].keys
+  if revision is :erase_key and keys.size == 1 { return after.size == before.size - 1 }
+  after.size == before.size and match revision {
+    :extend(key) => after[at].keys == keys + [key]
+    :erase_key => after[at].keys == keys[..keys.size - 1]
+    :pin(chosen) => after[at].keys == keys and after[at].is_pinned and after[at].word == chosen
+    :start(_) | :unpin => after[at].keys == keys and not after[at].is_pinned
+  }
+}
+
+// Makes a change, and then reads the whole sentence again.
+pub fn Sentence.revise(edit self, known: Lexicon, at: Size, revision: Revision) {
+  claim fails == ((old self).refusal(at, revision) is not none)
+  claim if fails { self == old self }
+  claim if (old @mark) is not none { fails }
+  claim if at < (old @slots).size
+      and (old @slots)[at].is_pinned
+      and revision is :extend(_) | :erase_key {
+    fails
+  }
+
+  claim if succeeds {
+    @mark is none and is_carried_out(old @slots, @slots, at, revision)
+  }
+
+  claim if succeeds { keeps_others(old @slots, @slots, at, revision) }
+
+  if @refusal(at, revision) is some(reason) { fail reason }
+  match revision {
+    :start(key) => @slots.insert(at, unpinned_slot(known, [key]))
+    :extend(key) => @slots[at] = unpinned_slot(known, copy @slots[at].keys + [key])
+    :erase_key if @slots[at].keys.size == 1 => _ = @slots.remove(at)
+    :erase_key => {
+      keys = @slots[at].keys
+      @slots[at] = unpinned_slot(known, copy keys[..keys.size - 1])
+    }
+    :pin(chosen) => @slots[at] = Slot { keys: copy @slots[at].keys, word: chosen, is_pinned: true }
+    :unpin => @slots[at] = unpinned_slot(known, copy @slots[at].keys)
+  }
+
+  @slots = reread(known, @slots)
+}
+
+pub fn Sentence.refusal(self, at: Size, revision: Revision) -> Refusal? {
+  if @mark is not none { return :ended }
+  if revision is :start(_) and at <= @slots.size { return none }
+  slot = @slots.get(at) else return :no_word
+  match revision {
+    :extend(_) | :erase_key if slot.is_pinned => :pinned
+    :pin(chosen) if chosen.keys() != slot.keys => :wrong_keys
+    else => none
+  }
+}
+
+fn reread(known: Lexicon, slots: [Slot]) -> List<Slot> {
+  claim result.size == slots.size and every at in 0..slots.size { is_kept(slots[at], result[at]) }
+
+  words = reading.likeliest(known, slots.map(slot => slot.choices(known)))
+  List.filled_by(slots.size, at => Slot { ..slots[at], word: words[at] })
+}
+
+// Freezes the reading that's showing.
+pub fn Sentence.end(edit self, mark: Mark) {
+  claim @slots == old @slots
+  claim fails == ((old @mark) is not none or @slots.is_empty())
+  claim @mark == if fails { old @mark } else { mark }
+
+  if @mark is not none { fail Refusal.ended }
+  if @slots.is_empty() { fail Refusal.no_word }
+  @mark = mark
+}
+
+pub fn Sentence.reopen(edit self, known: Lexicon) {
+  claim @mark is none and @slots.size == (old @slots).size
+  claim every at in 0..@slots.size { is_kept((old @slots)[at], @slots[at]) }
+
+  @mark = none
+  @slots = reread(known, @slots)
+}

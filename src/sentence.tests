@@ -1,0 +1,52 @@
+import ./helpers { lexicon_of, sentence_for, small_lexicon, word_for }
+
+test "erasing a word lets the one before it change back" {
+  known = small_lexicon()
+  var typed = sentence_for(known, "4663 47")
+  expect typed.text() == "Home is"
+  typed.revise(known, 1, :erase_key)
+  typed.revise(known, 1, :erase_key)
+  expect typed.text() == "Good"
+}
+
+test "the words on both sides of a pin are chosen to suit it" {
+  known = lexicon_of("Go home soon. Go home soon. In good room.")
+  var typed = sentence_for(known, "46 4663 7666")
+  expect typed.text() == "Go home soon"
+  typed.revise(known, 1, :pin(word_for("good")))
+  expect typed.text() == "In good room"
+  typed.revise(known, 1, :unpin)
+  expect typed.text() == "Go home soon"
+}
+
+test "a pinned word can't be typed over" {
+  known = small_lexicon()
+  var typed = sentence_for(known, "4663")
+  typed.revise(known, 0, :pin(word_for("hood")))
+  expect typed.revise(known, 0, each(:extend(:two), :erase_key)) fails :pinned
+  expect typed.text() == "Hood"
+}
+
+test "a pin has to match the keys, and a revision needs a word" {
+  known = small_lexicon()
+  var typed = sentence_for(known, "4663")
+  expect typed.revise(known, 0, :pin(word_for("cat"))) fails :wrong_keys
+  expect typed.revise(known, 1, :unpin) fails :no_word
+  expect typed.revise(known, 2, :start(:two)) fails :no_word
+}
+
+test "an ended sentence is read again only when it's reopened" {
+  known = small_lexicon()
+  var typed = sentence_for(known, "4663 47")
+  typed.end(:question)
+  expect typed.revise(known, 0, each(:start(:two), :erase_key, :unpin)) fails :ended
+  expect typed.end(:period) fails :ended
+  expect typed.text() == "Home is?"
+  typed.reopen(lexicon_of("Gone is the day."))
+  expect typed.text() == "Gone is"
+}
+
+test "an empty sentence can't be ended" {
+  var empty = Sentence.new()
+  expect empty.end(:period) fails :no_word
+}
