@@ -1,0 +1,151 @@
+// The sentences and the cursor, and what each command does to them.
+import ./keypad { Key }
+import ./lexicon { Lexicon }
+import ./sentence { Mark, Refusal, Revision, Sentence, Slot }
+import ./word { Word }
+
+// A place in a sentence: on a word, or in the gap before one. The last gap is before no word.
+pub type Spot = on(Size) | before(Size)
+
+pub type Notepad {
+  pub readonly sentences: List<Sentence>,
+  pub readonly line: Size,  // the sentence that has the cursor
+  pub readonly spot: Spot,
+}
+  claim @line < @sentences.size
+
+pub type Move = left | right | sentence_start | previous_sentence | next_sentence | notes_end
+
+pub type Command =
+  | press(Key)
+  | space
+  | backspace
+  | pin(Word)
+  | unpin
+  | end(Mark)
+  | reopen
+  | move(Move)
+
+pub fn Notepad.new() -> Notepad {
+  Notepad { sentences: [Sentence.new()], line: 0, spot: :before(0) }
+}
+
+pub fn Notepad.current(self) -> read Sentence { @sentences[@line] }
+
+// Returns the position of the word that a pin would be for, which is at the cursor or just before.
+pub fn Notepad.focus(self) -> Size? {
+  match @spot {
+    :on(at) => at
+    :before(at) => Size.of(at - 1)
+  }
+}
+
+pub fn Notepad.focused_slot(self) -> read Slot? { @current().slots.get(try @focus()) }
+
+// Returns a line for each sentence.
+pub fn Notepad.text(self) -> Text {
+  @sentences.filter(each => not each.slots.is_empty()).map(each => each.text()).join("\n")
+}
+
+// Fails with a Refusal if the command doesn't apply where the cursor is.
+pub fn Notepad.obey(edit self, known: Lexicon, command: Command) {
+  // No sentence is lost, and only the one with the cursor can change.
+  claim @sentences.size >= (old @sentences).size
+  claim every other in 0..(old @sentences).size {
+    other == old @line or @sentences[other] == (old @sentences)[other]
+  }
+
+  // An ended sentence is frozen until it's reopened.
+  claim if (old @sentences)[old @line].mark is not none and command is not :reopen {
+    @sentences[old @line] == (old @sentences)[old @line]
+  }
+
+  // A pinned word stays, unless the command is to pin or unpin that very word.
+  claim every at, slot in (old @sentences)[old @line].slots {
+    if slot.is_pinned and not (command is :pin(_) | :unpin and (old self).focus() == at) {
+      @sentences[old @line].slots.has(slot)
+    }
+  }
+
+  match command {
+    :press(key) => @press(known, key)
+    :space => if @spot is :on(at) { @spot = :before(at + 1) }
+    :backspace => @backspace(known)
+    :pin(chosen) => @revise(known, @focus() else fail Refusal.no_word, :pin(chosen))
+    :unpin => @revise(known, @focus() else fail Refusal.no_word, :unpin)
+    :end(mark) => @end(mark)
+    :reopen => @sentences[@line].reopen(known)
+    :move(move) => @move(move)
+  }
+}
+
+fn Notepad.revise(edit self, known: Lexicon, at: Size, revision: Revision) {
+  @sentences[@line].revise(known, at, revision)
+}
+
+// A pinned word is finished, so a key that's pressed on one starts the next word.
+fn Notepad.press(edit self, known: Lexicon, key: Key) {
+  (at, revision) = match @spot {
+    :on(at) if @current().slots[at].is_pinned => (at + 1, Revision.start(key))
+    :on(at) => (at, Revision.extend(key))
+    :before(at) => (at, Revision.start(key))
+  }
+
+  @revise(known, at, revision)
+  @spot = :on(at)
+}
+
+fn Notepad.backspace(edit self, known: Lexicon) {
+  :on(at) = @spot else return @move(:left)
+  is_last_key = @current().slots[at].keys.size == 1
+  @revise(known, at, :erase_key)
+  if is_last_key { @spot = :before(at) }
+}
+
+// The last sentence is always an unfinished one, and writing goes on there.
+fn Notepad.end(edit self, mark: Mark) {
+  @sentences[@line].end(mark)
+  if @line == @sentences.size - 1 { @sentences.push(Sentence.new()) }
+  @move(:notes_end)
+}
+
+fn Notepad.move(edit self, move: Move) {
+  claim @sentences == old @sentences
+
+  last_line = @sentences.size - 1
+  (line, spot) = match move {
+    :left => @place_to_left()
+    :right => @place_to_right()
+    :sentence_start => (@line, Spot.before(0))
+    :previous_sentence => @end_of(max(@line - 1, 0))
+    :next_sentence => @end_of(min(@line + 1, last_line))
+    :notes_end => @end_of(last_line)
+  }
+
+  @line = line
+  @spot = spot
+}
+
+fn Notepad.place_to_left(self) -> (Size, Spot) {
+  match @spot {
+    :on(at) | :before(at) if at > 0 => (@line, :on(at - 1))
+    else => if @line > 0 { @end_of(@line - 1) } else { (@line, @spot) }
+  }
+}
+
+fn Notepad.place_to_right(self) -> (Size, Spot) {
+  next = match @spot {
+    :on(at) => at + 1
+    :before(at) => at
+  }
+
+  if next < @current().slots.size { return (@line, :on(next)) }
+  if @spot is :on(_) and @current().mark is none { return @end_of(@line) }
+  if @line == @sentences.size - 1 { return (@line, @spot) }
+  (@line + 1, if @sentences[@line + 1].slots.is_empty() { :before(0) } else { :on(0) })
+}
+
+fn Notepad.end_of(self, line: Size) -> (Size, Spot) {
+  size = @sentences[line].slots.size
+  (line, if @sentences[line].mark is none { :before(size) } else { :on(size - 1) })
+}
