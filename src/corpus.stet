@@ -107,3 +107,6 @@ fn Corpus.count_among(self, followers: Followers, next: Word) -> PairCount {
   seen = if @entries.get(next) is some(entry) { followers.counts.get(entry.id) else 0 } else { 0 }
   PairCount { seen, out_of: followers.total, kinds: followers.counts.size }
 }
+
+// What the notepad learns if it isn't given a text.
+pub const village_text: Str = embed "village.txt"

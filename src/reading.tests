@@ -1,3 +1,4 @@
+import ./corpus
 import ./helpers { keys_for, small_lexicon, text_of }
 
 fn choices_for(known: Lexicon, typed: Str) -> List<List<Word>> {
@@ -39,4 +40,20 @@ test "no other reading is likelier" (typed: ShortSentence) {
   choices = choices_for(known, typed.map(each => each.name).join(" "))
   least = every_reading(choices).map(words => total_surprise(known, words)).min()
   expect total_surprise(known, likeliest(known, choices)) == least
+}
+
+test "the built-in text reads everyday sentences" {
+  known = helpers.lexicon_of(corpus.village_text)
+  for meant in [
+    "good",
+    "home is",
+    "gone are the days",
+    "if you go home I will call you",
+    "the cook is in the kitchen",
+    "the cows are in the road",
+    "I don't want to go to bed",
+    "she gave me a kiss",
+  ] {
+    expect text_of(likeliest(known, choices_for(known, meant.replace("'", "")))) == meant
+  }
 }

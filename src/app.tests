@@ -1,0 +1,58 @@
+import ./helpers { keys_for, small_lexicon, word_for }
+
+fn type_words(edit app: App, typed: Str) {
+  for char in typed.chars {
+    app.obey(if char == ' ' { :space } else { :press(keys_for("{char}")[0]) })
+  }
+}
+
+fn app_after(typed: Str) -> App {
+  var app = App.new(small_lexicon())
+  type_words(edit app, typed)
+  app
+}
+
+test "a word that changes its reading flickers until the next key" {
+  var app = app_after("4663 47")
+  expect app.feedback.flickers == [Flicker { at: 0, was: word_for("good"), now: word_for("home") }]
+  app.obey(:space)
+  expect app.feedback.flickers.is_empty()
+}
+
+test "a word flickers when the one before it is erased" {
+  var app = app_after("46 4663")
+  for command in [Command.move(:left), :backspace] { app.obey(command) }
+  expect app.pad.text() == "I home"
+  app.obey(:backspace)
+  expect app.feedback.flickers == [Flicker { at: 0, was: word_for("home"), now: word_for("good") }]
+}
+
+test "stepping through the readings pins each in turn, and goes round" {
+  var app = app_after("4663 "), seen = List<Text>()
+  for step in [1, 1, 1, -1] {
+    app.pin_another(step)
+    seen.push(app.pad.text())
+  }
+
+  expect seen == ["Gone", "Hood", "Home", "Hood"]
+  type_words(edit app, "364")
+  expect app.pad.text() == "Hood dog"
+}
+
+test "one key pins, unpins and reopens" {
+  var app = app_after("4663")
+  app.toggle()
+  type_words(edit app, " 47")
+  expect app.pad.text() == "Good is"
+  for command in [Command.end(:period), :move(:left), :move(:left)] { app.obey(command) }
+  app.toggle()
+  expect app.pad.text() == "Good is"
+  app.toggle()
+  expect app.pad.text() == "Home is"
+}
+
+test "a refusal says what to do" {
+  var app = app_after("")
+  app.toggle()
+  expect app.feedback.notice == "Type a word first."
+}
