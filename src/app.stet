@@ -3,6 +3,7 @@ import ./keypad { Key }
 import ./lexicon { Lexicon }
 import ./notepad { Command, Notepad }
 import ./sentence { Refusal, Slot }
+import ./spelling { NotOnKey, Spelling }
 import ./word { Word }
 
 // A word that changed its reading because of something that was done to another.
@@ -14,6 +15,7 @@ pub data Feedback { pressed: Key? = none, flickers: List<Flicker> = [], notice: 
 pub type App {
   pub readonly known: Lexicon,
   pub readonly pad: Notepad,
+  pub readonly spelling: Spelling? = none,
   pub readonly feedback: Feedback = Feedback {},
 }
 
@@ -61,6 +63,35 @@ pub fn App.toggle(edit self) {
   if @pad.current().mark is not none { return @obey(:reopen) }
   slot = @pad.focused_slot() else return @refuse(:no_word)
   @obey(if slot.is_pinned { :unpin } else { :pin(slot.word) })
+}
+
+pub fn App.start_spelling(edit self) {
+  if @pad.current().mark is not none { return @refuse(:ended) }
+  slot = @pad.focused_slot() else return @refuse(:no_word)
+  @spelling = Spelling.new(slot)
+  @feedback = Feedback {}
+}
+
+pub fn App.spell(edit self, change: fn(edit Spelling) fails NotOnKey) {
+  @feedback = Feedback {}
+  if edit @spelling is some(draft) {
+    change(edit draft) catch e {
+      @feedback.notice = "This letter was typed on {e.key.digit}, so it's one of {e.key.letters}."
+    }
+  }
+}
+
+pub fn App.cancel_spelling(edit self) {
+  @spelling = none
+  @feedback = Feedback {}
+}
+
+// Pins the word that was spelled, and offers it from now on.
+pub fn App.finish_spelling(edit self) {
+  draft = @spelling.take() else return
+  @known.learn(draft.word)
+  @obey(:pin(draft.word))
+  @pad.reread(@known)
 }
 
 fn App.refuse(edit self, refusal: Refusal) { @feedback = Feedback { notice: explain(refusal) } }

@@ -4,6 +4,7 @@ import extra/tui
 import ./app { App }
 import ./keypad
 import ./notepad { Command }
+import ./spelling { NotOnKey, Spelling }
 
 table command_for(key: tui.Key) -> Command? {
   :char(' ') or :char('0') => :space
@@ -24,7 +25,12 @@ table command_for(key: tui.Key) -> Command? {
 pub fn listen(edit state: App) {
   ui.intercept_keys(event => {
     :key(key, :plain) = event else return false
-    while_writing(edit state, key)
+    if state.spelling is none {
+      while_writing(edit state, key)
+    } else {
+      while_spelling(edit state, key)
+    }
+
     true
   })
 }
@@ -32,11 +38,34 @@ pub fn listen(edit state: App) {
 fn while_writing(edit state: App, key: tui.Key) {
   if command_for(key) is some(command) { return state.obey(command) }
   match key {
+    :char('*' | '#') => state.start_spelling()
     :char(char) => if keypad.pressed_by(char) is some(pressed) { state.obey(:press(pressed)) }
     :down => state.pin_another(1)
     :up => state.pin_another(-1)
     :enter => state.toggle()
     :escape => ui.quit()
+    else => {}
+  }
+}
+
+fn while_spelling(edit state: App, key: tui.Key) {
+  match key {
+    :enter => state.finish_spelling()
+    :escape => state.cancel_spelling()
+    else => state.spell((edit draft) => change_spelling(edit draft, key))
+  }
+}
+
+fn change_spelling(edit draft: Spelling, key: tui.Key) {
+  match key {
+    :right | :char(' ' | '0') => draft.move(1)
+    :left | :backspace => draft.move(-1)
+    :down => draft.turn(1)
+    :up => draft.turn(-1)
+    :char('\'') => draft.toggle_apostrophe()
+    :char(char) if keypad.letter_of(char) is some(letter) => draft.choose(letter)
+    :char(char) if char == draft.key().digit => draft.turn(1)
+    :char('2'..='9') => fail NotOnKey { key: draft.key() }
     else => {}
   }
 }

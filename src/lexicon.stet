@@ -4,21 +4,32 @@ import ./keypad { Key, Letter, key_of }
 import ./search { Cost }
 import ./word { Word, matches }
 
+// A word that she spelled out counts as if the text had it this many times.
+const spelled_count = 3
+
 // The corpus is shared, because the whole state of the program is copied at each key.
-pub type Lexicon { corpus: Frozen<Corpus> }
+pub type Lexicon { corpus: Frozen<Corpus>, pub readonly spelled: Set<Word> = Set() }
 
 pub fn Lexicon.new(take learned: Corpus) -> Lexicon { Lexicon { corpus: Frozen.of(learned) } }
 
-pub fn Lexicon.count(self, wanted: Word) -> Size { @corpus.value.count(wanted) }
+// Adds a word that she spelled out, if it's new.
+pub fn Lexicon.learn(edit self, new: Word) {
+  if not @knows(new) { @spelled.add(new) }
+}
+
+pub fn Lexicon.count(self, wanted: Word) -> Size {
+  @corpus.value.count(wanted) + if @spelled.has(wanted) { spelled_count } else { 0 }
+}
 
 pub fn Lexicon.knows(self, wanted: Word) -> Bool { @count(wanted) > 0 }
 
-// Returns the known words for these keys, commonest first, or else one guess.
+// Returns the known words for these keys, or else one guess. Her own words come first, and then the
+// text's, commonest first.
 pub fn Lexicon.offers(self, keys: [Key]) -> List<Word> {
   claim result.size > 0
   claim every offer in result { matches(offer, keys) }
 
-  known = @corpus.value.words_for(keys)
+  known = @spelled.filter(own => own.has_keys(keys)).keys() + @corpus.value.words_for(keys)
   if known.is_empty() { [@guess(keys)] } else { known }
 }
 
@@ -49,7 +60,8 @@ pub fn Lexicon.surprise(self, previous: Word?, next: Word) -> Cost {
 
 // Every word counts once more than it was seen, so that an unknown one has a chance too.
 fn Lexicon.chance(self, wanted: Word) -> F64 {
-  F64(@count(wanted) + 1) / F64(@corpus.word_count + @corpus.value.vocabulary_size() + 1)
+  text_total = @corpus.word_count + @corpus.value.vocabulary_size()
+  F64(@count(wanted) + 1) / F64(text_total + @spelled.size * (spelled_count + 1) + 1)
 }
 
 fn surprise_of(chance: F64) -> Cost {

@@ -22,3 +22,9 @@ test "surprise follows the counts" {
   expect known.surprise(a, b) == 337     // (2 + 3/8) / 3
   expect known.surprise(a, a) == 2585    // (0 + 4/8) / 3
 }
+
+test "a spelled word is offered first, and no word is offered twice" {
+  var known = small_lexicon()
+  for spelled in ["hoof", "good", "hoof", "gnu"] { known.learn(word_for(spelled)) }
+  expect text_of(known.offers(keys_for("4663"))) == "hoof home good gone hood"
+}

@@ -79,6 +79,28 @@ pub fn Notepad.obey(edit self, known: Lexicon, command: Command) {
   }
 }
 
+// Reads each unfinished sentence again, for when a word has been learned.
+pub fn Notepad.reread(edit self, known: Lexicon) {
+  claim @sentences.size == (old @sentences).size
+  claim every line, before in old @sentences { is_reread(before, @sentences[line]) }
+
+  @sentences = @sentences.map(each => reread_unless_ended(known, each))
+}
+
+spec fn is_reread(before: Sentence, after: Sentence) -> Bool {
+  if before.mark is not none { return after == before }
+  after.slots.size == before.slots.size
+    and every at in 0..before.slots.size { sentence.is_kept(before.slots[at], after.slots[at]) }
+}
+
+fn reread_unless_ended(known: Lexicon, before: Sentence) -> Sentence {
+  claim is_reread(before, result)
+
+  var after = before
+  if after.mark is none { after.reopen(known) }
+  after
+}
+
 fn Notepad.revise(edit self, known: Lexicon, at: Size, revision: Revision) {
   @sentences[@line].revise(known, at, revision)
 }

@@ -130,7 +130,7 @@ pub fn Sentence.refusal(self, at: Size, revision: Revision) -> Refusal? {
   slot = @slots.get(at) else return :no_word
   match revision {
     :extend(_) | :erase_key if slot.is_pinned => :pinned
-    :pin(chosen) if chosen.keys() != slot.keys => :wrong_keys
+    :pin(chosen) if not chosen.has_keys(slot.keys) => :wrong_keys
     else => none
   }
 }

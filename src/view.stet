@@ -4,6 +4,7 @@ import extra/tui { Run, Style }
 import ./app { App }
 import ./controls
 import ./keypad { Key }
+import ./spelling { Spelling }
 import ./page { flicker_style, guess_style, muted_style, pinned_style }
 
 const invitation = "Type on the keys 2 to 9, or on their letters. Try 4663, a space, and then 47."
@@ -15,10 +16,10 @@ pub fn show(edit state: App) {
     ui.canvas((edit frame) => page.draw(edit frame, state))
   })
 
-  readings(state)
+  if state.spelling is some(draft) { spelling_box(draft) } else { readings(state) }
   status_line(state)
   keys(state)
-  help()
+  help(state)
 }
 
 fn readings(state: App) {
@@ -39,9 +40,29 @@ fn readings(state: App) {
     })
   }
 
-  if not state.known.knows(offers[0]) { runs.push(Run { text: " a guess", style: guess_style }) }
+  if not state.known.knows(offers[0]) {
+    runs.push(Run { text: " a guess: type on, or press * to spell it", style: guess_style })
+  }
+
   title = "Readings of {keypad.digits(slot.keys)}" + if slot.is_pinned { ", pinned" } else { "" }
   ui.panel(title, padding: (1, 0), () => ui.styled_text(runs, wraps: false))
+}
+
+fn spelling_box(draft: Spelling) {
+  var runs = List<Run>()
+  for at, letter in draft.word.letters {
+    if draft.word.apostrophes.has(at) { runs.push(Run { text: "'" }) }
+    runs.push(Run {
+      text: " {Char(letter)} ",
+      style: Style { bold: true, reverse: at == draft.at },
+    })
+  }
+
+  title = "Spelling {keypad.digits(draft.keys)}"
+  ui.panel(title, padding: (1, 0), border_style: Style { color: :yellow }, () => {
+    // A long word scrolls, so that the letter that's being chosen stays in sight.
+    ui.styled_text(runs, wraps: false, first_column: 3 * max(draft.at - 12, 0))
+  })
 }
 
 fn status_line(state: App) {
@@ -57,13 +78,10 @@ fn status_line(state: App) {
 }
 
 fn keys(state: App) {
+  lit = state.spelling?.key() else state.feedback.pressed
   ui.row(
     () => for key in Key.all {
-      style = if state.feedback.pressed == key {
-        Style { color: :cyan, bold: true }
-      } else {
-        Style {}
-      }
+      style = if lit == key { Style { color: :cyan, bold: true } } else { Style {} }
 
       ui.panel("{key.digit}", width: :fill, border_style: style, () => {
         ui.label(key.letters, style: style, align: :center)
@@ -72,9 +90,18 @@ fn keys(state: App) {
   )
 }
 
-fn help() {
+fn help(state: App) {
+  if state.spelling is some(draft) {
+    hints([
+      ("{draft.key().digit} or ↑↓", "change the letter"),
+      ("Space ←→", "move"),
+      ("a-z", "type it"),
+    ])
+    return hints([("'", "apostrophe"), ("Enter", "pin and learn the word"), ("Esc", "cancel")])
+  }
+
   hints([("Space", "next word"), (". ! ?", "end sentence"), ("←→", "go back"), ("Esc", "quit")])
-  hints([("↑↓", "pin another reading"), ("Enter", "pin, unpin or reopen")])
+  hints([("↑↓", "pin another reading"), ("Enter", "pin, unpin or reopen"), ("*", "spell")])
 }
 
 fn hints(pairs: [(Str, Str)]) {

@@ -52,3 +52,28 @@ test "any size of terminal can be drawn" {
   size = (each(0, 1, 5, 6, 7, 20), each(0, 1, 11, 12, 13))
   expect frame_after("4663 47.22222222222222222222222 364 ", size).rows == size.1
 }
+
+test "a new word is spelled on the eight keys, and is offered from then on" {
+  spelled = "468*44 66 8\r"
+  expect screen_after("468*").contains(each("Spelling 468", " h  o  t "))
+  expect screen_after(spelled).contains(each("│ Gnu ", "pinned"))
+  expect screen_after(spelled + " 468").contains("│ Gnu gnu ")
+}
+
+test "a word can be spelled by its letters, though only by those of its keys" {
+  expect screen_after("cant*can't\r").contains("│ Can't ")
+  expect screen_after("cant*" + each("x", "9")).contains("typed on 2, so it's one of abc")
+}
+
+test "Esc leaves the word as it was" {
+  expect screen_after("364*fog\x1b 364") == screen_after("364 364")
+}
+
+test "an ended sentence can't be spelled in, and doesn't take up a new word" {
+  expect screen_after("468.{left}*").contains("Enter reopens it")
+  expect screen_after("468.468*gnu\r").contains(each("│ Hot. ", "│ Gnu "))
+}
+
+test "a reopened sentence takes up a word that's spelled in another" {
+  expect screen_after("364 468.{left}\r\x1b[F468*gnu\r").contains("│ Dog gnu ")
+}

@@ -16,6 +16,17 @@ pub fn Word.keys(self) -> List<Key> {
   @letters.map(letter => key_of(letter))
 }
 
+pub fn Word.has_keys(self, keys: [Key]) -> Bool {
+  claim result == matches(self, keys)
+
+  if @letters.size != keys.size { return false }
+  for at, letter in @letters {
+    if key_of(letter) != keys[at] { return false }
+  }
+
+  true
+}
+
 // Reads a word such as "Don't". An apostrophe counts only between two letters.
 pub fn Word.parse(text: Str) -> Word? {
   var word = Word { letters: [] }
