@@ -58,6 +58,11 @@ pub fn Lexicon.surprise(self, previous: Word?, next: Word) -> Cost {
   surprise_of((F64(pair.seen) + F64(pair.kinds) * @chance(next)) / F64(pair.out_of + pair.kinds))
 }
 
+// Returns how much less surprising `next` is after `previous` than it is by itself.
+pub fn Lexicon.affinity(self, previous: Word?, next: Word) -> Int {
+  Int(surprise_of(@chance(next))) - Int(@surprise(previous, next))
+}
+
 // Every word counts once more than it was seen, so that an unknown one has a chance too.
 fn Lexicon.chance(self, wanted: Word) -> F64 {
   text_total = @corpus.word_count + @corpus.value.vocabulary_size()
