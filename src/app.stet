@@ -1,7 +1,9 @@
 // All that the program knows, and what the writer can do to it. This knows nothing of the screen.
+import ./album { Album }
 import ./keypad { Key }
 import ./lexicon { Lexicon }
 import ./notepad { Command, Notepad }
+import ./rivals { Rival }
 import ./sentence { Refusal, Slot }
 import ./spelling { NotOnKey, Spelling }
 import ./word { Word }
@@ -12,10 +14,22 @@ pub data Flicker { at: Size, was: Word, now: Word }
 // What the last key did, which shows until the next.
 pub data Feedback { pressed: Key? = none, flickers: List<Flicker> = [], notice: Text = "" }
 
+// While she's browsing, this has the position of the selected entry in the side pane.
+pub type Mode = writing | spelling(Spelling) | browsing(Size)
+
+// The parts of the side pane.
+pub table Shelf | title: Str {
+  current       | "This sentence"
+  collected     | "Funniest so far"
+  kept          | "Kept"
+}
+
 pub type App {
   pub readonly known: Lexicon,
   pub readonly pad: Notepad,
-  pub readonly spelling: Spelling? = none,
+  pub readonly album: Album,
+  pub readonly rivals: List<Rival> = [],  // to the sentence that has the cursor
+  pub readonly mode: Mode = :writing,
   pub readonly feedback: Feedback = Feedback {},
 }
 
@@ -26,14 +40,22 @@ table explain(refusal: Refusal) -> Str {
   :wrong_keys => "That word has other keys."
 }
 
-pub fn App.new(take known: Lexicon) -> App { App { known, pad: Notepad.new() } }
+pub fn App.new(take known: Lexicon) -> App { App { known, pad: Notepad.new(), album: Album.new() } }
 
 pub fn App.obey(edit self, command: Command) {
   line = @pad.line
   before = @pad.current().slots
   @feedback = Feedback { pressed: if command is :press(key) { key } else { none } }
-  @pad.obey(@known, command) catch refusal { @feedback.notice = explain(refusal) }
+  @pad.obey(@known, command) catch refusal { return @refuse(refusal) }
   if @pad.line == line { @feedback.flickers = flickers(before, @pad.current().slots) }
+  if command is :end(_) { @collect_from(line) }
+  @find_rivals()
+}
+
+fn App.find_rivals(edit self) { @rivals = rivals.funniest(@known, @pad.current()) }
+
+fn App.collect_from(edit self, line: Size) {
+  if rivals.funniest(@known, @pad.sentences[line]).first() is some(best) { @album.collect(best) }
 }
 
 // A command changes one slot at most, so the others line up from the front or from the back.
@@ -68,30 +90,59 @@ pub fn App.toggle(edit self) {
 pub fn App.start_spelling(edit self) {
   if @pad.current().mark is not none { return @refuse(:ended) }
   slot = @pad.focused_slot() else return @refuse(:no_word)
-  @spelling = Spelling.new(slot)
+  @mode = :spelling(Spelling.new(slot))
   @feedback = Feedback {}
 }
 
 pub fn App.spell(edit self, change: fn(edit Spelling) fails NotOnKey) {
   @feedback = Feedback {}
-  if edit @spelling is some(draft) {
+  if edit @mode is :spelling(draft) {
     change(edit draft) catch e {
       @feedback.notice = "This letter was typed on {e.key.digit}, so it's one of {e.key.letters}."
     }
   }
 }
 
-pub fn App.cancel_spelling(edit self) {
-  @spelling = none
+pub fn App.resume_writing(edit self) {
+  @mode = :writing
   @feedback = Feedback {}
 }
 
 // Pins the word that was spelled, and offers it from now on.
 pub fn App.finish_spelling(edit self) {
-  draft = @spelling.take() else return
+  :spelling(draft) = replace(edit @mode, :writing) else return
   @known.learn(draft.word)
   @obey(:pin(draft.word))
   @pad.reread(@known)
+}
+
+// Returns what the side pane lists, from the top.
+pub fn App.pane_entries(self) -> List<(Shelf, Rival)> {
+  @rivals.map(rival => (Shelf.current, rival))
+    + @album.collected.map(rival => (Shelf.collected, rival))
+    + @album.kept.reversed().map(rival => (Shelf.kept, rival))
+}
+
+pub fn App.selected_rival(self) -> Rival? {
+  :browsing(at) = @mode else return none
+  @pane_entries()[at].1
+}
+
+// Moves the selection in the side pane by `step`. It starts at the top, and stops at either end.
+pub fn App.browse(edit self, step: Int) {
+  count = @pane_entries().size
+  wanted = if @mode is :browsing(at) { at + step } else { 0 }
+  @mode = if count == 0 { :writing } else { :browsing(wanted.clamp(0, count - 1)) }
+  @feedback = Feedback { notice: if count == 0 { "There are no rivals to look at." } else { "" } }
+}
+
+pub fn App.keep_selected(edit self) {
+  if @selected_rival() is some(rival) { @album.keep(rival) }
+}
+
+pub fn App.let_go_of_selected(edit self) {
+  if @selected_rival() is some(rival) { @album.let_go(rival) }
+  @browse(0)
 }
 
 fn App.refuse(edit self, refusal: Refusal) { @feedback = Feedback { notice: explain(refusal) } }

@@ -25,10 +25,10 @@ table command_for(key: tui.Key) -> Command? {
 pub fn listen(edit state: App) {
   ui.intercept_keys(event => {
     :key(key, :plain) = event else return false
-    if state.spelling is none {
-      while_writing(edit state, key)
-    } else {
-      while_spelling(edit state, key)
+    match state.mode {
+      :writing => while_writing(edit state, key)
+      :spelling(_) => while_spelling(edit state, key)
+      :browsing(_) => while_browsing(edit state, key)
     }
 
     true
@@ -43,6 +43,7 @@ fn while_writing(edit state: App, key: tui.Key) {
     :down => state.pin_another(1)
     :up => state.pin_another(-1)
     :enter => state.toggle()
+    :tab => state.browse(0)
     :escape => ui.quit()
     else => {}
   }
@@ -51,7 +52,7 @@ fn while_writing(edit state: App, key: tui.Key) {
 fn while_spelling(edit state: App, key: tui.Key) {
   match key {
     :enter => state.finish_spelling()
-    :escape => state.cancel_spelling()
+    :escape => state.resume_writing()
     else => state.spell((edit draft) => change_spelling(edit draft, key))
   }
 }
@@ -66,6 +67,17 @@ fn change_spelling(edit draft: Spelling, key: tui.Key) {
     :char(char) if keypad.letter_of(char) is some(letter) => draft.choose(letter)
     :char(char) if char == draft.key().digit => draft.turn(1)
     :char('2'..='9') => fail NotOnKey { key: draft.key() }
+    else => {}
+  }
+}
+
+fn while_browsing(edit state: App, key: tui.Key) {
+  match key {
+    :down => state.browse(1)
+    :up => state.browse(-1)
+    :enter => state.keep_selected()
+    :delete | :backspace => state.let_go_of_selected()
+    :tab | :escape => state.resume_writing()
     else => {}
   }
 }

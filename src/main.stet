@@ -56,6 +56,8 @@ fn run(options: Options) -> ui.Ending {
   var state = App.new(Lexicon.new(learn(options.text)))
   ending = run_on_screen(edit state)
   for line in state.pad.text().lines() { Console.print(line) }
+  if not state.album.kept.is_empty() { Console.print("") }
+  for rival in state.album.kept { Console.print("★ {rival.text()}") }
   ending
 }
 

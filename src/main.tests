@@ -56,3 +56,7 @@ test "it says so if there's no terminal" {
   Terminal.attached = false
   expect main() == 1 and Log.lines.any(line => line.contains("can't use the terminal"))
 }
+
+test "the rivals that she kept are printed after the notes" {
+  expect run_typing("my cat.\t\r\t") == 0 and Stdout.out.ends_with("My cat.\n\n★ My bat.\n")
+}

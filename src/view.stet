@@ -4,6 +4,8 @@ import extra/tui { Run, Style }
 import ./app { App }
 import ./controls
 import ./keypad { Key }
+import ./pane
+import ./sentence
 import ./spelling { Spelling }
 import ./page { flicker_style, guess_style, muted_style, pinned_style }
 
@@ -12,11 +14,18 @@ const invitation = "Type on the keys 2 to 9, or on their letters. Try 4663, a sp
 // This runs again after every key, so the state changes only inside `controls.listen`.
 pub fn show(edit state: App) {
   controls.listen(edit state)
-  ui.panel("Eight Key Notepad", height: :fill, padding: (1, 0), () => {
-    ui.canvas((edit frame) => page.draw(edit frame, state))
+  ui.row(height: :fill, () => {
+    ui.column(width: :fill, () => {
+      ui.panel("Eight Key Notepad", height: :fill, padding: (1, 0), () => {
+        ui.canvas((edit frame) => page.draw(edit frame, state))
+      })
+
+      if state.mode is :spelling(draft) { spelling_box(draft) } else { readings(state) }
+    })
+
+    pane.show(state)
   })
 
-  if state.spelling is some(draft) { spelling_box(draft) } else { readings(state) }
   status_line(state)
   keys(state)
   help(state)
@@ -30,7 +39,7 @@ fn readings(state: App) {
   var runs = List<Run>()
 
   // A long list starts near the word that's showing, so that it stays in sight.
-  first = max((offers.find(slot.word) else 0) - 4, 0)
+  first = max((offers.find(slot.word) else 0) - 3, 0)
   if first > 0 { runs.push(Run { text: "… ", style: muted_style }) }
   for offer in offers[first..] {
     style = if slot.is_pinned { pinned_style } else { Style {} }
@@ -41,7 +50,7 @@ fn readings(state: App) {
   }
 
   if not state.known.knows(offers[0]) {
-    runs.push(Run { text: " a guess: type on, or press * to spell it", style: guess_style })
+    runs.push(Run { text: " a guess (* spells it)", style: guess_style })
   }
 
   title = "Readings of {keypad.digits(slot.keys)}" + if slot.is_pinned { ", pinned" } else { "" }
@@ -61,7 +70,7 @@ fn spelling_box(draft: Spelling) {
   title = "Spelling {keypad.digits(draft.keys)}"
   ui.panel(title, padding: (1, 0), border_style: Style { color: :yellow }, () => {
     // A long word scrolls, so that the letter that's being chosen stays in sight.
-    ui.styled_text(runs, wraps: false, first_column: 3 * max(draft.at - 12, 0))
+    ui.styled_text(runs, wraps: false, first_column: 3 * max(draft.at - 8, 0))
   })
 }
 
@@ -69,6 +78,8 @@ fn status_line(state: App) {
   feedback = state.feedback
   if not feedback.notice.is_empty() {
     ui.label(" {feedback.notice}", style: Style { color: :yellow, bold: true })
+  } else if state.selected_rival() is some(rival) {
+    ui.label(" Instead of: {sentence.written(rival.meant, rival.mark).join(" ")}")
   } else if state.pad.sentences.size == 1 and state.pad.current().slots.is_empty() {
     ui.label(" {invitation}")
   } else {
@@ -78,7 +89,7 @@ fn status_line(state: App) {
 }
 
 fn keys(state: App) {
-  lit = state.spelling?.key() else state.feedback.pressed
+  lit = if state.mode is :spelling(draft) { draft.key() } else { state.feedback.pressed }
   ui.row(
     () => for key in Key.all {
       style = if lit == key { Style { color: :cyan, bold: true } } else { Style {} }
@@ -91,7 +102,12 @@ fn keys(state: App) {
 }
 
 fn help(state: App) {
-  if state.spelling is some(draft) {
+  if state.mode is :browsing(_) {
+    hints([("↑↓", "choose a rival"), ("Enter", "keep it"), ("Backspace", "let it go")])
+    return hints([("Tab", "back to writing")])
+  }
+
+  if state.mode is :spelling(draft) {
     hints([
       ("{draft.key().digit} or ↑↓", "change the letter"),
       ("Space ←→", "move"),
@@ -101,7 +117,12 @@ fn help(state: App) {
   }
 
   hints([("Space", "next word"), (". ! ?", "end sentence"), ("←→", "go back"), ("Esc", "quit")])
-  hints([("↑↓", "pin another reading"), ("Enter", "pin, unpin or reopen"), ("*", "spell")])
+  hints([
+    ("↑↓", "pin another reading"),
+    ("Enter", "pin, unpin or reopen"),
+    ("*", "spell"),
+    ("Tab", "rivals"),
+  ])
 }
 
 fn hints(pairs: [(Str, Str)]) {

@@ -77,3 +77,59 @@ test "an ended sentence can't be spelled in, and doesn't take up a new word" {
 test "a reopened sentence takes up a word that's spelled in another" {
   expect screen_after("364 468.{left}\r\x1b[F468*gnu\r").contains("│ Dog gnu ")
 }
+
+test "the pane follows the sentence, and collects its best rival when it ends" {
+  expect screen_after("843 228").contains(each("This sentence", "· The bat"))
+  expect screen_after("843 228!364").contains(each("Funniest so far", "· The bat!"))
+}
+
+test "a rival is kept until she lets it go" {
+  kept = "843 228\t\r"
+  expect screen_after(kept).contains(each("Kept", "★ The bat", "Instead of: The cat"))
+  erased = kept + "\t" + "\x7f".repeat(9)
+  expect screen_after(erased).contains("★ The bat")
+  expect not screen_after(erased + "\t\x7f").contains("The bat")
+}
+
+test "the pane scrolls to the selection" {
+  many = List.filled_by(20, size => "364 ".repeat(size) + "228\t\r\t.").join("")
+  expect not screen_after(many + "\t").contains("★ Bat ")
+  expect screen_after(many + "\t" + down.repeat(99)).contains("★ Bat ")
+}
+
+test "an empty pane can't be entered" { expect screen_after("\t").contains("no rivals") }
+
+const some_keys = [
+  "4663",
+  "228",
+  "2",
+  "7",
+  "g",
+  " ",
+  ".",
+  "*",
+  "'",
+  "\r",
+  "\t",
+  "\x7f",
+  down,
+  left,
+  home,
+  "\x1b[A",
+  "\x1b[C",
+  "\x1b[F",
+  "\x1b[5~",
+  "\x1b[6~",
+]
+
+test "whatever is pressed, the word at the cursor shows with its keys" (choices: List<u8>) {
+  var state = App.new(small_lexicon()), session = ui.Session.new((80, 24))
+  for choice in choices.first_items(60) {
+    session.send_keys(some_keys[choice % some_keys.size], uses_alt: false)
+    frame = session.render((edit provider) => with ui.View = edit provider { show(edit state) })
+    if state.pad.focused_slot() is some(slot) and slot.keys.size <= 16 {
+      expect frame.text().lower_ascii().contains(slot.word.text().lower_ascii())
+      expect frame.text().contains(keypad.digits(slot.keys))
+    }
+  }
+}

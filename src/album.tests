@@ -1,0 +1,14 @@
+import ./helpers { word_for }
+
+fn rival_of(wit: Int) -> Rival {
+  Rival { words: List.filled(wit, word_for("bat")), meant: [], mark: none, wit }
+}
+
+test "only the funniest are collected, once each, but a kept one stays" {
+  var book = Album.new()
+  book.keep(rival_of(1))
+  book.keep(rival_of(1))
+  for wit in [1, 12, 2, 3, 4, 5, 6, 7, 8, 9, 10, 11, 12] { book.collect(rival_of(wit)) }
+  expect book.collected.map(rival => rival.wit) == [12, 11, 10, 9, 8, 7, 6, 5, 4, 3]
+  expect book.kept == [rival_of(1)]
+}
