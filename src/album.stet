@@ -10,6 +10,10 @@ pub type Album {
 
 pub fn Album.new() -> Album { Album {} }
 
+pub fn Album.restore(take collected: List<Rival>, take kept: List<Rival>) -> Album {
+  Album { collected, kept }
+}
+
 pub fn Album.has_kept(self, rival: Rival) -> Bool { @kept.any(other => other.words == rival.words) }
 
 // Adds a rival if it's among the funniest so far. In a tie, the newer one wins.

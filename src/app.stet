@@ -42,6 +42,14 @@ table explain(refusal: Refusal) -> Str {
 
 pub fn App.new(take known: Lexicon) -> App { App { known, pad: Notepad.new(), album: Album.new() } }
 
+// The text may not be the one that the notes were written with, so they're read again.
+pub fn App.restore(take known: Lexicon, take pad: Notepad, take book: Album) -> App {
+  pad.reread(known)
+  var state = App { known, pad, album: book }
+  state.find_rivals()
+  state
+}
+
 pub fn App.obey(edit self, command: Command) {
   line = @pad.line
   before = @pad.current().slots

@@ -4,7 +4,7 @@ import ./keypad { Key, Letter, key_of }
 import ./search { Cost }
 import ./word { Word, matches }
 
-// A word that she spelled out counts as if the text had it this many times.
+// A new word that she spelled out counts as if the text had it this many times.
 const spelled_count = 3
 
 // The corpus is shared, because the whole state of the program is copied at each key.
@@ -12,13 +12,12 @@ pub type Lexicon { corpus: Frozen<Corpus>, pub readonly spelled: Set<Word> = Set
 
 pub fn Lexicon.new(take learned: Corpus) -> Lexicon { Lexicon { corpus: Frozen.of(learned) } }
 
-// Adds a word that she spelled out, if it's new.
-pub fn Lexicon.learn(edit self, new: Word) {
-  if not @knows(new) { @spelled.add(new) }
-}
+// Adds a word that she spelled out. It's remembered even if this text has it, as the next may not.
+pub fn Lexicon.learn(edit self, new: Word) { @spelled.add(new) }
 
 pub fn Lexicon.count(self, wanted: Word) -> Size {
-  @corpus.value.count(wanted) + if @spelled.has(wanted) { spelled_count } else { 0 }
+  seen = @corpus.value.count(wanted)
+  if seen == 0 and @spelled.has(wanted) { spelled_count } else { seen }
 }
 
 pub fn Lexicon.knows(self, wanted: Word) -> Bool { @count(wanted) > 0 }
@@ -29,7 +28,8 @@ pub fn Lexicon.offers(self, keys: [Key]) -> List<Word> {
   claim result.size > 0
   claim every offer in result { matches(offer, keys) }
 
-  known = @spelled.filter(own => own.has_keys(keys)).keys() + @corpus.value.words_for(keys)
+  own = @spelled.filter(each => each.has_keys(keys) and @corpus.value.count(each) == 0)
+  known = own.keys() + @corpus.value.words_for(keys)
   if known.is_empty() { [@guess(keys)] } else { known }
 }
 

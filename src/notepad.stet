@@ -30,6 +30,16 @@ pub fn Notepad.new() -> Notepad {
   Notepad { sentences: [Sentence.new()], line: 0, spot: :before(0) }
 }
 
+// Returns a notepad with the cursor at the end, in an unfinished sentence.
+pub fn Notepad.restore(take sentences: List<Sentence>) -> Notepad {
+  if sentences.is_empty() or sentences[sentences.size - 1].mark is not none {
+    sentences.push(Sentence.new())
+  }
+
+  line = sentences.size - 1
+  Notepad { line, spot: :before(sentences[line].slots.size), sentences }
+}
+
 pub fn Notepad.current(self) -> read Sentence { @sentences[@line] }
 
 // Returns the position of the word that a pin would be for, which is at the cursor or just before.

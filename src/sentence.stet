@@ -44,6 +44,16 @@ fn unpinned_slot(known: Lexicon, take keys: List<Key>) -> Slot {
 
 pub fn Sentence.new() -> Sentence { Sentence {} }
 
+// Returns the slot that shows this word, or none if it has no letters.
+pub fn Slot.restore(take shown: Word, is_pinned: Bool) -> Slot? {
+  if shown.letters.is_empty() { none } else { Slot { keys: shown.keys(), word: shown, is_pinned } }
+}
+
+// A sentence with no words can't have ended, so it loses its mark.
+pub fn Sentence.restore(take slots: List<Slot>, mark: Mark?) -> Sentence {
+  Sentence { mark: if slots.is_empty() { none } else { mark }, slots }
+}
+
 pub fn Sentence.words(self) -> List<Word> { @slots.map(slot => slot.word) }
 
 // Returns the words as they're written, with a capital at the start and the mark at the end.

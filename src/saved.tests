@@ -1,0 +1,58 @@
+import ./helpers { keys_for, lexicon_of, small_lexicon, text_of, word_for }
+import ./notepad { Command }
+
+fn type_words(edit state: App, typed: Str) {
+  for char in typed.chars {
+    state.obey(match char {
+      ' ' => :space
+      '.' => :end(:period)
+      else => :press(keys_for("{char}")[0])
+    })
+  }
+}
+
+test "everything comes back but the cursor" {
+  var state = App.new(small_lexicon())
+  type_words(edit state, "843 228.364")
+  state.start_spelling()
+  state.spell((edit draft) => draft.choose('f'))
+  state.finish_spelling()
+  state.browse(0)
+  state.keep_selected()
+  restored = decode(small_lexicon(), encode(state))
+  expect restored.pad.sentences == state.pad.sentences and restored.pad.spot == :before(1)
+  expect restored.album == state.album and restored.album.kept.size == 1
+  expect text_of(restored.known.offers(keys_for("364"))) == "fog dog"
+}
+
+test "with another text, only the unpinned words of an unfinished sentence change" {
+  var state = App.new(small_lexicon())
+  type_words(edit state, "4663 364.4663")
+  state.obey(:pin(word_for("hood")))
+  type_words(edit state, "364")
+  expect decode(lexicon_of("Hoof fog."), encode(state)).pad.text() == "Good dog.\nHood fog"
+}
+
+test "any notes read back the same" (commands: List<Command>) {
+  var state = App.new(small_lexicon())
+  for command in commands {
+    if command is :pin(_) { state.pin_another(1) } else { state.obey(command) }
+  }
+
+  restored = decode(small_lexicon(), encode(state))
+  expect restored.pad.text() == state.pad.text() and encode(restored) == encode(state)
+  expect restored.pad.current().mark is none
+}
+
+test "a file with something else in it is refused" {
+  expect decode(small_lexicon(), each("", "\{}", "shopping list")) fails json.Error { .. }
+  notes = `{"sentences":[],"spelled":["r2d2"],"collected":[],"kept":[]}`
+  expect decode(small_lexicon(), notes) fails NotAWord { text: "r2d2" }
+}
+
+test "a spelled word outlasts a visit with a text that has it" {
+  var known = small_lexicon()
+  known.learn(word_for("gnu"))
+  visited = decode(lexicon_of("A gnu."), encode(App.new(known)))
+  expect decode(small_lexicon(), encode(visited)).known.knows(word_for("gnu"))
+}
