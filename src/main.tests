@@ -60,3 +60,27 @@ test "it says so if there's no terminal" {
 test "the rivals that she kept are printed after the notes" {
   expect run_typing("my cat.\t\r\t") == 0 and Stdout.out.ends_with("My cat.\n\n★ My bat.\n")
 }
+
+test "the notes and the kept rivals are there the next time" {
+  Env.arguments = ["--notes", "diary.json"]
+  expect run_typing("my cat.\t\r\t4663") == 0
+  expect run_typing("47") == 0 and Stdout.out.ends_with("My cat.\nHome is\n\n★ My bat.\n")
+  expect Fs.files.keys() == ["diary.json"]
+}
+
+test "nothing is saved if nothing was written" {
+  expect run_typing("") == 0 and Fs.files.is_empty()
+}
+
+test "a file that isn't notes is left alone" {
+  Fs.files["notepad.json"] = copy "shopping list".bytes
+  expect run_typing("228") == 1 and Fs.files["notepad.json"] == "shopping list"
+}
+
+test "notes that can't be saved are still printed" {
+  run_as_written()
+  Fs.free_bytes = 0
+  Stdin.after(1s, "my cat")
+  Stdin.after(4s, escape)
+  expect main() == 1 and Stdout.out.contains("Not saved") and Stdout.out.ends_with("My cat\n")
+}

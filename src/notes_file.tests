@@ -1,0 +1,56 @@
+// The first tests run the real main on a simulated machine, where it can be killed or run twice.
+import system { FakeDisk }
+import tasks
+import extra/tui
+import server/scenarios { HostProcess, becomes_true, read_file, start_command }
+import ./main as program
+
+fn screen(running: HostProcess) -> Text {
+  var pane = tui.Pane.new(80, 24, 0)
+  _ = pane.push(running.terminal_output().bytes)
+  pane.frame(0).text()
+}
+
+fn press(running: HostProcess, keys: Str, expected: Str) {
+  running.type_text(keys)
+  expect becomes_true(5s, () => screen(running).contains(expected))
+}
+
+test "what was written a moment ago survives a kill" with scenarios {
+  scenarios.run(program.main, autostart: false, () => {
+    first = start_command("", has_terminal: true)
+    press(first, "my cat.\t\r", "★ My bat.")
+    _ = tasks.sleep(2s)
+    first.signal(:kill)
+    second = start_command("", has_terminal: true)
+    press(second, "", "★ My bat.")
+    second.type_text("\x1b")
+    expect second.wait_for_exit(5s) == 0
+  })
+}
+
+test "of two copies that write at once, one is saved and the other says that it wasn't"
+    with scenarios {
+  scenarios.run(program.main, autostart: false, () => {
+    copies = [start_command("", has_terminal: true), start_command("", has_terminal: true)]
+    for running in copies { press(running, "", "Try 4663") }
+    copies[0].type_text("my cat\x1b")
+    copies[1].type_text("my dog\x1b")
+    codes = (copies[0].wait_for_exit(5s), copies[1].wait_for_exit(5s))
+    notes = read_file("notepad.json") else ""
+    expect codes == if notes.contains("cat") { (0, 1) } else { (1, 0) }
+    expect notes.contains("cat") != notes.contains("dog")
+  })
+}
+
+test "a save that failed is never taken for someone else's"
+    with Fs, Disk, FileInfo, FileControl = FakeDisk.new() {
+  var file = NotesFile.open("notes")
+  simulate(
+    () => for version in ["one", "two", "three"] {
+      file.save(version) catch io.Error(_) {}
+    }
+  )
+  file.save("four")
+  expect io.read_text("notes") == "four"
+}
