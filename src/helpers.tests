@@ -36,3 +36,14 @@ pub fn sentence_for(known: Lexicon, typed: Str) -> Sentence {
 
   typing
 }
+
+pub fn total_surprise(known: Lexicon, words: [Word]) -> Int {
+  var total = 0
+  for at, next in words { total += known.surprise(words.get(at - 1), next) }
+  total
+}
+
+pub fn every_reading(choices: [List<Word>]) -> List<List<Word>> {
+  [first, ..] = choices else return [[]]
+  every_reading(choices[1..]).flat_map(rest => first.map(one => [one] + rest))
+}

@@ -1,5 +1,5 @@
 import ./corpus
-import ./helpers { keys_for, small_lexicon, text_of }
+import ./helpers { every_reading, keys_for, small_lexicon, text_of, total_surprise }
 
 fn choices_for(known: Lexicon, typed: Str) -> List<List<Word>> {
   typed.words().map(each => known.offers(keys_for(each)))
@@ -19,17 +19,6 @@ test "a later word changes the reading of an earlier one" {
 test "an earlier word changes the reading of a later one" {
   expect read_keys("46 4663") == "go home"
   expect read_keys("427 4663") == "has gone"
-}
-
-fn total_surprise(known: Lexicon, words: [Word]) -> Int {
-  var total = 0
-  for at, next in words { total += known.surprise(words.get(at - 1), next) }
-  total
-}
-
-fn every_reading(choices: [List<Word>]) -> List<List<Word>> {
-  [first, ..] = choices else return [[]]
-  every_reading(choices[1..]).flat_map(rest => first.map(one => [one] + rest))
 }
 
 type Typed = good | book | cat | go | he | the | has | zzz

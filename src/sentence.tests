@@ -1,4 +1,6 @@
-import ./helpers { lexicon_of, sentence_for, small_lexicon, word_for }
+import ./helpers {
+  every_reading, lexicon_of, sentence_for, small_lexicon, total_surprise, word_for,
+}
 
 test "erasing a word lets the one before it change back" {
   known = small_lexicon()
@@ -49,4 +51,29 @@ test "an ended sentence is read again only when it's reopened" {
 test "an empty sentence can't be ended" {
   var empty = Sentence.new()
   expect empty.end(:period) fails :no_word
+}
+
+type Step = pin(u8) | unpin | erase_key | extend(Key)
+
+test "after any revisions, no reading that keeps the pins is likelier" (steps: List<(u8, Step)>) {
+  known = small_lexicon()
+  var typed = sentence_for(known, "if go home cat cook")
+  for (position, step) in steps.first_items(12) {
+    if typed.slots.is_empty() { break }
+    at = position % typed.slots.size
+    offers = known.offers(typed.slots[at].keys)
+    typed.revise(known, at, match step {
+      :pin(choice) => :pin(offers[choice % offers.size])
+      :unpin => :unpin
+      :erase_key => :erase_key
+      :extend(key) => :extend(key)
+    }) catch :pinned {}
+
+    allowed = typed.slots.map(slot => {
+      if slot.is_pinned { List.filled(1, slot.word) } else { known.offers(slot.keys) }
+    })
+
+    least = every_reading(allowed).map(words => total_surprise(known, words)).min()
+    expect total_surprise(known, typed.words()) == least
+  }
 }
