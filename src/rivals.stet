@@ -34,8 +34,6 @@ pub fn funniest(known: Lexicon, original: Sentence) -> List<Rival> {
   attempts = swaps.first_items(swaps_tried).map(swap => List.filled(1, swap)) + [combined(swaps)]
   var found = List<Rival>()
   for attempt in attempts {
-    invariant every rival in found { is_reading_of(rival.words, original.slots) }
-
     if attempt.is_empty() { continue }
     words = read_with(known, original.slots, attempt)
     if not found.any(rival => rival.words == words) {

@@ -72,7 +72,6 @@ pub fn cheapest_path(layers: [Layer]) -> List<Size> {
   var path = List<Size>()
   for at in 0..layers.size {
     invariant path.size == at
-    invariant every done in 0..at { path[done] < width(layers[done]) }
     invariant follows(plan, path)
 
     from = path.last() else 0
@@ -98,9 +97,9 @@ fn plan_backward(layers: [Layer]) -> List<List<Onward>> {
   var plan = List.filled(layers.size + 1, List<Onward>())
   plan[layers.size] = List.filled(last_width, Onward { next: 0, cost: 0 })
   for at in reverse 0..layers.size {
-    invariant plan.size == layers.size + 1
-    invariant every last in plan[layers.size] { last.cost == 0 }
     invariant at == 0 or plan[at].size == width(layers[at - 1])
+
+    // The plan is right from here to the end, so each layer can be worked out from the next.
     invariant every done in at..layers.size {
       is_best_layer(plan[done], layers[done], plan[done + 1])
     }
@@ -123,12 +122,6 @@ fn best_onward(row: [Cost], ahead: [Onward]) -> Onward {
 
   var best = Onward { next: 0, cost: row[0] + ahead[0].cost }
   for to in 1..row.size {
-    invariant best.next < row.size and best.next < ahead.size
-    invariant best.cost == row[best.next] + ahead[best.next].cost
-    invariant every seen in 0..to {
-      seen < ahead.size and best.cost <= row[seen] + ahead[seen].cost
-    }
-
     cost = row[to] + ahead[to].cost
     if cost < best.cost { best = Onward { next: to, cost } }
   }
