@@ -38,6 +38,14 @@ pub fn show(state: App) {
 }
 
 fn entry(rival: Rival, is_kept: Bool, is_selected: Bool) {
+  ui.row(() => {
+    ui.label(if is_kept { "★" } else { "·" }, style: Style { color: :yellow }, width: :fixed(2))
+    ui.styled_text(runs_of(rival, is_selected), width: :fill)
+  })
+}
+
+// The words that weren't meant stand out.
+fn runs_of(rival: Rival, is_selected: Bool) -> List<Run> {
   var runs = List<Run>()
   for at, text in sentence.written(rival.words, rival.mark) {
     style = if rival.meant.get(at) == rival.words[at] { Style {} } else { flicker_style }
@@ -48,8 +56,5 @@ fn entry(rival: Rival, is_kept: Bool, is_selected: Bool) {
     runs.push(Run { text, style: Style { ..style, reverse: is_selected } })
   }
 
-  ui.row(() => {
-    ui.label(if is_kept { "★" } else { "·" }, style: Style { color: :yellow }, width: :fixed(2))
-    ui.styled_text(runs, width: :fill)
-  })
+  runs
 }
