@@ -12,3 +12,17 @@
 3. A word that I've pinned never changes, and the words around it are chosen to suit it.
 4. A sentence that I've ended stays as it was until I reopen it.
 5. A rival that I've kept stays until I let it go.
+
+## Other rules
+- Keys that type no known word show a guess, which is the start of the nearest known word if there is one.
+- The odds come from the text alone. What she writes teaches nothing, apart from a new word that she spells, which counts as seen three times.
+- In the text, case and accents are ignored. A full stop, `!`, `?`, `…` or a blank line ends a sentence. Words aren't a pair across `;`, `:`, a parenthesis, a number or a word that the keys can't type.
+- A text that isn't UTF-8, or has no words, is refused.
+- Spelling chooses letters for the keys that were pressed, and never changes the keys.
+- A key that's pressed on a pinned word starts the next word. In the gap after a word, pinning and spelling apply to that word.
+- The first word of a sentence and "I" get capitals. There are no commas, and a paste is ignored.
+- Several sentences can be open at once. Ending any of them moves the cursor to the end of the notes.
+- The pane shows up to three rivals to the cursor's sentence. Ending a sentence collects its best one, and the ten funniest of those stay. Rivals with the same words count as one.
+- Collected and kept rivals don't follow later changes to their sentences.
+- When the notes are loaded, unfinished sentences are read again, with whichever text was given.
+- A file that doesn't hold notes is refused and left alone. If another program changes the file, it isn't overwritten: she's warned, the notes are printed at the end, and the exit code is 1.
