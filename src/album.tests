@@ -1,7 +1,8 @@
 import ./helpers { word_for }
 
 fn rival_of(wit: Int) -> Rival {
-  Rival { words: List.filled(wit, word_for("bat")), meant: [], mark: none, wit }
+  Rival.restore(List.filled(wit, word_for("bat")), List.filled(wit, word_for("cat")), none, wit)
+    else panic("bat has the keys of cat")
 }
 
 test "only the funniest are collected, once each, but a kept one stays" {

@@ -59,6 +59,7 @@ fn decode(take known: Lexicon, contents: [u8]) -> App {
     reason: LogLine = match e {
       json.Error(problem) => "{problem}"
       saved.NotAWord(bad) => "{bad.text} isn't a word"
+      saved.NotARival(bad) => "the rival {bad.text} doesn't have the keys of {bad.meant}"
     }
 
     fail Failure { message: "the file for the notes holds something else: {reason}" }

@@ -77,6 +77,13 @@ test "a file that isn't notes is left alone" {
   expect run_typing("228") == 1 and Fs.files["notepad.json"] == "shopping list"
 }
 
+test "notes with a rival that has other keys are refused, and left alone" {
+  notes = `{"sentences":[],"spelled":[],"collected":[{"words":["zebra"],"meant":["my","cat"],"wit":0}],"kept":[]}`
+  Fs.files["notepad.json"] = copy notes.bytes
+  expect run_typing("228") == 1 and Fs.files["notepad.json"] == notes
+  expect Log.lines.any(line => line.contains(`the rival zebra doesn't have the keys of "my cat"`))
+}
+
 test "notes that can't be saved are still printed" {
   run_as_written()
   Fs.free_bytes = 0

@@ -11,8 +11,39 @@ const swaps_tried = 6
 const most_swaps_at_once = 3
 const rivals_shown = 3
 
-// `meant` is the reading that it's a rival to.
-pub data Rival { words: List<Word>, meant: List<Word>, mark: Mark?, wit: Int }
+pub type Rival {
+  pub readonly words: List<Word>,
+  pub readonly meant: List<Word>,  // the reading that it's a rival to
+  pub readonly mark: Mark?,
+  pub readonly wit: Int,
+}
+  // Wherever a rival came from, it's typed by the same keys as the words that were meant.
+  claim have_same_keys(@words, @meant)
+
+pub spec fn have_same_keys(words: [Word], meant: [Word]) -> Bool {
+  words.size == meant.size
+    and every at in 0..words.size { word.has_same_keys(words[at], meant[at]) }
+}
+
+// Returns none if the words aren't a reading of the keys that type `meant`.
+pub fn Rival.restore(
+  take words: List<Word>,
+  take meant: List<Word>,
+  mark: Mark?,
+  wit: Int,
+) -> Rival? {
+  claim (result is not none) == have_same_keys(words, meant)
+  claim if result is some(rival) {
+    rival.words == words and rival.meant == meant and rival.mark == mark and rival.wit == wit
+  }
+
+  if words.size != meant.size { return none }
+  for at, each in words {
+    if not each.has_keys(meant[at].keys()) { return none }
+  }
+
+  Rival { words, meant, mark, wit }
+}
 
 pub fn Rival.text(self) -> Text { sentence.written(@words, @mark).join(" ") }
 

@@ -26,6 +26,7 @@ data Notes {
 Notes is Json { is_saved = true }
 
 pub data NotAWord { text: Text }
+pub data NotARival { text: Text, meant: Text }
 
 pub fn encode(state: App) -> Text {
   json.encode(Notes {
@@ -54,7 +55,7 @@ fn saved_rival(rival: Rival) -> SavedRival {
 
 fn texts(words: [Word]) -> List<Text> { words.map(each => each.text()) }
 
-// Fails with a json.Error or NotAWord.
+// Fails with a json.Error, NotAWord or NotARival.
 pub fn decode(take known: Lexicon, contents: [u8]) -> App {
   notes = json.decode_saved<Notes>(contents)
   for own in words_from(notes.spelled) { known.learn(own) }
@@ -75,12 +76,8 @@ fn slot_from(stored: SavedWord) -> Slot {
 }
 
 fn rival_from(stored: SavedRival) -> Rival {
-  Rival {
-    words: words_from(stored.words),
-    meant: words_from(stored.meant),
-    mark: stored.mark,
-    wit: stored.wit,
-  }
+  Rival.restore(words_from(stored.words), words_from(stored.meant), stored.mark, stored.wit)
+    else fail NotARival { text: stored.words.join(" "), meant: stored.meant.join(" ") }
 }
 
 fn words_from(stored: [Text]) -> List<Word> { stored.map(text => word_from(text)) }

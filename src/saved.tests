@@ -50,6 +50,22 @@ test "a file with something else in it is refused" {
   expect decode(small_lexicon(), notes) fails NotAWord { text: "r2d2" }
 }
 
+fn notes_with_rival(shelf: Str, words: Str) -> Text {
+  rival = `{"words":[WORDS],"meant":["my","cat"],"wit":0}`.replace("WORDS", words)
+  `{"sentences":[],"spelled":[],"collected":[],"kept":[]}`.replace(
+    "\"{shelf}\":[]",
+    "\"{shelf}\":[{rival}]",
+  )
+}
+
+test "a rival is loaded only if it has the keys of what was meant" {
+  shelf = each("collected", "kept")
+  loaded = decode(small_lexicon(), notes_with_rival(shelf, `"ox","b'at"`))
+  expect loaded.pane_entries().map(entry => entry.1.text()) == ["Ox b'at"]
+  wrong = each(`"zebra"`, "", `"my"`, `"my","dog"`, `"my","cats"`, `"my","ca"`, `"my","cat","is"`)
+  expect decode(small_lexicon(), notes_with_rival(shelf, wrong)) fails NotARival { .. }
+}
+
 test "a spelled word outlasts a visit with a text that has it" {
   var known = small_lexicon()
   known.learn(word_for("gnu"))

@@ -10,6 +10,11 @@ pub spec fn matches(word: Word, keys: [Key]) -> Bool {
     and every at in 0..keys.size { key_of(word.letters[at]) == keys[at] }
 }
 
+pub spec fn has_same_keys(one: Word, other: Word) -> Bool {
+  one.letters.size == other.letters.size
+    and every at in 0..one.letters.size { key_of(one.letters[at]) == key_of(other.letters[at]) }
+}
+
 pub fn Word.keys(self) -> List<Key> {
   claim matches(self, result)
 
