@@ -1,8 +1,9 @@
 // The sentences and the cursor, and what each command does to them.
 import ./keypad { Key }
 import ./lexicon { Lexicon }
+import ./promises
 import ./sentence { Mark, Refusal, Revision, Sentence, Slot }
-import ./word { Word }
+import ./word { Word, matches }
 
 // A place in a sentence: on a word, or in the gap before one. The last gap is before no word.
 pub type Spot = on(Size) | before(Size)
@@ -12,7 +13,14 @@ pub type Notepad {
   pub readonly line: Size,  // the sentence that has the cursor
   pub readonly spot: Spot,
 }
-  claim @line < @sentences.size
+  claim @line < @sentences.size and is_within(@spot, @sentences[@line].slots.size)
+
+spec fn is_within(spot: Spot, size: Int) -> Bool {
+  match spot {
+    :on(at) => at < size
+    :before(at) => at <= size
+  }
+}
 
 pub type Move = left | right | sentence_start | previous_sentence | next_sentence | notes_end
 
@@ -65,24 +73,44 @@ pub fn Notepad.obey(edit self, known: Lexicon, command: Command) {
     other == old @line or @sentences[other] == (old @sentences)[other]
   }
 
-  // An ended sentence is frozen until it's reopened.
-  claim if (old @sentences)[old @line].mark is not none and command is not :reopen {
-    @sentences[old @line] == (old @sentences)[old @line]
+  claim promises.keeps_ended(old self, self, may_reopen: command is :reopen)
+  claim promises.keeps_pins(old self, self, may_repin: command is :pin(_) | :unpin)
+  claim if fails { self == old self }
+
+  // Ending freezes the very words that were showing.
+  claim if command is :end(mark) {
+    succeeds == ((old self).current().mark is none and (old self).current().slots.size > 0)
+      and @sentences[old @line].slots == (old self).current().slots
+      and (fails or @sentences[old @line].mark == mark)
   }
 
-  // A pinned word stays, unless the command is to pin or unpin that very word.
-  claim every at, slot in (old @sentences)[old @line].slots {
-    if slot.is_pinned and not (command is :pin(_) | :unpin and (old self).focus() == at) {
-      @sentences[old @line].slots.has(slot)
-    }
+  // An open sentence takes any key, which goes on the end of the word at the cursor or starts one.
+  claim if command is :press(key) and (old self).current().mark is none {
+    succeeds
+      and @focused_slot() is some(now)
+      and if (old @spot) is :on(_)
+          and (old self).focused_slot() is some(was)
+          and not was.is_pinned {
+            @spot == old @spot and now.keys == was.keys + [key]
+          } else {
+            @current().slots.size == (old self).current().slots.size + 1 and now.keys == [key]
+          }
+  }
+
+  // Any word that has the right keys can be pinned.
+  claim if command is :pin(chosen)
+      and (old self).current().mark is none
+      and (old self).focused_slot() is some(was)
+      and matches(chosen, was.keys) {
+    succeeds and @focused_slot() is some(now) and now.is_pinned and now.word == chosen
   }
 
   match command {
     :press(key) => @press(known, key)
     :space => if @spot is :on(at) { @spot = :before(at + 1) }
     :backspace => @backspace(known)
-    :pin(chosen) => @revise(known, @focus() else fail Refusal.no_word, :pin(chosen))
-    :unpin => @revise(known, @focus() else fail Refusal.no_word, :unpin)
+    :pin(chosen) => @revise_focus(known, :pin(chosen))
+    :unpin => @revise_focus(known, :unpin)
     :end(mark) => @end(mark)
     :reopen => @sentences[@line].reopen(known)
     :move(move) => @move(move)
@@ -111,7 +139,10 @@ fn reread_unless_ended(known: Lexicon, before: Sentence) -> Sentence {
   after
 }
 
-fn Notepad.revise(edit self, known: Lexicon, at: Size, revision: Revision) {
+fn Notepad.revise_focus(edit self, known: Lexicon, revision: Revision) {
+  proved require revision is :pin(_) | :unpin
+
+  at = @focus() else fail Refusal.no_word
   @sentences[@line].revise(known, at, revision)
 }
 
@@ -123,14 +154,14 @@ fn Notepad.press(edit self, known: Lexicon, key: Key) {
     :before(at) => (at, Revision.start(key))
   }
 
-  @revise(known, at, revision)
+  @sentences[@line].revise(known, at, revision)
   @spot = :on(at)
 }
 
 fn Notepad.backspace(edit self, known: Lexicon) {
   :on(at) = @spot else return @move(:left)
   is_last_key = @current().slots[at].keys.size == 1
-  @revise(known, at, :erase_key)
+  @sentences[@line].revise(known, at, :erase_key)
   if is_last_key { @spot = :before(at) }
 }
 

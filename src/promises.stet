@@ -1,0 +1,43 @@
+// What a change has to leave alone, in the words of the claims. None of this runs.
+import ./notepad { Notepad, Spot }
+import ./sentence { Slot }
+
+// Each ended sentence is on its line as it was. `may_reopen` lets off the one with the cursor.
+pub spec fn keeps_ended(before: Notepad, after: Notepad, may_reopen: Bool) -> Bool {
+  after.sentences.size >= before.sentences.size and every line, was in before.sentences {
+    was.mark is none or (may_reopen and line == before.line) or after.sentences[line] == was
+  }
+}
+
+// Each pinned word is still pinned in its own place, so no two change places or become one.
+// `may_repin` lets off the one word that the cursor would pin.
+pub spec fn keeps_pins(before: Notepad, after: Notepad, may_repin: Bool) -> Bool {
+  after.sentences.size >= before.sentences.size and every line, was in before.sentences {
+    if line == before.line {
+      keeps_pins_around(before.spot, was.slots, after.sentences[line].slots, may_repin)
+    } else {
+      keeps_pins_in_place(was.slots, after.sentences[line].slots)
+    }
+  }
+}
+
+spec fn keeps_pins_in_place(before: [Slot], after: [Slot]) -> Bool {
+  after.size == before.size and every at, slot in before { not slot.is_pinned or after[at] == slot }
+}
+
+// One word may come or go at the cursor, and then those after it move along. A word that goes
+// wasn't pinned.
+spec fn keeps_pins_around(cursor: Spot, before: [Slot], after: [Slot], may_repin: Bool) -> Bool {
+  shift = after.size - before.size
+  first_moved = match cursor {
+    :on(at) => at + 1
+    :before(at) => at
+  }
+
+  may_go = cursor is :on(at) and at < before.size and not before[at].is_pinned
+  (0 <= shift <= 1 or (shift == -1 and may_go)) and every at, slot in before {
+    not slot.is_pinned
+      or (may_repin and at == first_moved - 1)
+      or after.get(if at < first_moved { at } else { at + shift }) == slot
+  }
+}
