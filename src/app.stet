@@ -3,6 +3,7 @@ import ./album { Album }
 import ./keypad { Key }
 import ./lexicon { Lexicon }
 import ./notepad { Command, Notepad }
+import ./promises { keeps_ended, keeps_pins, keeps_rivals }
 import ./rivals { Rival }
 import ./sentence { Refusal, Slot }
 import ./spelling { NotOnKey, Spelling }
@@ -32,6 +33,10 @@ pub type App {
   pub readonly mode: Mode = :writing,
   pub readonly feedback: Feedback = Feedback {},
 }
+  // These cover any method that's added later too. The ones that are let off have narrower claims.
+  claim every method except [obey, toggle] { keeps_ended(old @pad, @pad, may_reopen: false) }
+  claim every method except [obey, toggle, pin_another, finish_spelling] { @pad == old @pad }
+  claim every method except [keep_selected, let_go_of_selected] { @album.kept == old @album.kept }
 
 table explain(refusal: Refusal) -> Str {
   :ended      => "This sentence has ended. Enter reopens it."
@@ -44,6 +49,10 @@ pub fn App.new(take known: Lexicon) -> App { App { known, pad: Notepad.new(), al
 
 // The text may not be the one that the notes were written with, so they're read again.
 pub fn App.restore(take known: Lexicon, take pad: Notepad, take book: Album) -> App {
+  claim result.album == book
+  claim keeps_ended(old pad, result.pad, may_reopen: false)
+  claim keeps_pins(old pad, result.pad, may_repin: false)
+
   pad.reread(known)
   var state = App { known, pad, album: book }
   state.find_rivals()
@@ -51,6 +60,15 @@ pub fn App.restore(take known: Lexicon, take pad: Notepad, take book: Album) -> 
 }
 
 pub fn App.obey(edit self, command: Command) {
+  claim keeps_ended(old @pad, @pad, may_reopen: command is :reopen)
+  claim keeps_pins(old @pad, @pad, may_repin: command is :pin(_) | :unpin)
+
+  // Ending freezes the very words that were showing.
+  spec was = (old @pad).current()
+  claim if command is :end(mark) and was.mark is none and was.slots.size > 0 {
+    @pad.sentences[old @pad.line].slots == was.slots and @pad.sentences[old @pad.line].mark == mark
+  }
+
   line = @pad.line
   before = @pad.current().slots
   @feedback = Feedback { pressed: if command is :press(key) { key } else { none } }
@@ -82,6 +100,8 @@ fn flickers(before: [Slot], after: [Slot]) -> List<Flicker> {
 
 // Pins the reading that's `step` places on from the one that's showing.
 pub fn App.pin_another(edit self, step: Int) {
+  claim keeps_pins(old @pad, @pad, may_repin: true)
+
   slot = @pad.focused_slot() else return @refuse(:no_word)
   offers = @known.offers(slot.keys)
   next = if offers.find(slot.word) is some(at) { (at + step).floor_mod(offers.size) } else { 0 }
@@ -90,6 +110,9 @@ pub fn App.pin_another(edit self, step: Int) {
 
 // Reopens an ended sentence, and otherwise pins or unpins a word.
 pub fn App.toggle(edit self) {
+  claim keeps_ended(old @pad, @pad, may_reopen: true)
+  claim keeps_pins(old @pad, @pad, may_repin: (old @pad).current().mark is none)
+
   if @pad.current().mark is not none { return @obey(:reopen) }
   slot = @pad.focused_slot() else return @refuse(:no_word)
   @obey(if slot.is_pinned { :unpin } else { :pin(slot.word) })
@@ -118,6 +141,8 @@ pub fn App.resume_writing(edit self) {
 
 // Pins the word that was spelled, and offers it from now on.
 pub fn App.finish_spelling(edit self) {
+  claim keeps_pins(old @pad, @pad, may_repin: true)
+
   :spelling(draft) = replace(edit @mode, :writing) else return
   @known.learn(draft.word)
   @obey(:pin(draft.word))
@@ -145,10 +170,16 @@ pub fn App.browse(edit self, step: Int) {
 }
 
 pub fn App.keep_selected(edit self) {
+  claim keeps_rivals(old @album, @album, let_go: none)
+  claim if (old self).selected_rival() is some(rival) { @album.has_kept(rival) }
+
   if @selected_rival() is some(rival) { @album.keep(rival) }
 }
 
 pub fn App.let_go_of_selected(edit self) {
+  claim keeps_rivals(old @album, @album, let_go: (old self).selected_rival())
+  claim if (old self).selected_rival() is some(rival) { not @album.has_kept(rival) }
+
   if @selected_rival() is some(rival) { @album.let_go(rival) }
   @browse(0)
 }

@@ -4,6 +4,7 @@ import extra/tui
 import ./app { App }
 import ./keypad
 import ./notepad { Command }
+import ./promises { keeps_ended, keeps_pins, keeps_rivals }
 import ./spelling { NotOnKey, Spelling }
 
 table command_for(key: tui.Key) -> Command? {
@@ -25,14 +26,41 @@ table command_for(key: tui.Key) -> Command? {
 pub fn listen(edit state: App) {
   ui.intercept_keys(event => {
     :key(key, :plain) = event else return false
-    match state.mode {
-      :writing => while_writing(edit state, key)
-      :spelling(_) => while_spelling(edit state, key)
-      :browsing(_) => while_browsing(edit state, key)
-    }
-
+    respond(edit state, key)
     true
   })
+}
+
+// Every key comes through here, so this is where the rules are stated in terms of keys.
+fn respond(edit state: App, key: tui.Key) {
+  spec was = old state
+
+  // Only Enter changes an ended sentence, and only the one that has the cursor.
+  claim keeps_ended(was.pad, state.pad, may_reopen: was.mode is :writing and key is :enter)
+
+  // Only a key that pins or unpins changes a pinned word, and only the one at the cursor.
+  claim keeps_pins(
+    was.pad,
+    state.pad,
+    may_repin: was.pad.current().mark is none and match was.mode {
+      :writing => key is :enter | :up | :down
+      :spelling(_) => key is :enter
+      :browsing(_) => false
+    },
+  )
+
+  // Only Backspace or Delete loses a kept rival, and only the one that's selected in the pane.
+  claim keeps_rivals(
+    was.album,
+    state.album,
+    let_go: if key is :backspace | :delete { was.selected_rival() } else { none },
+  )
+
+  match state.mode {
+    :writing => while_writing(edit state, key)
+    :spelling(_) => while_spelling(edit state, key)
+    :browsing(_) => while_browsing(edit state, key)
+  }
 }
 
 fn while_writing(edit state: App, key: tui.Key) {

@@ -40,6 +40,8 @@ pub fn Notepad.new() -> Notepad {
 
 // Returns a notepad with the cursor at the end, in an unfinished sentence.
 pub fn Notepad.restore(take sentences: List<Sentence>) -> Notepad {
+  claim (old sentences).is_prefix_of(result.sentences)
+
   if sentences.is_empty() or sentences[sentences.size - 1].mark is not none {
     sentences.push(Sentence.new())
   }

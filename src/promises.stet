@@ -1,5 +1,7 @@
 // What a change has to leave alone, in the words of the claims. None of this runs.
+import ./album { Album }
 import ./notepad { Notepad, Spot }
+import ./rivals { Rival }
 import ./sentence { Slot }
 
 // Each ended sentence is on its line as it was. `may_reopen` lets off the one with the cursor.
@@ -39,5 +41,12 @@ spec fn keeps_pins_around(cursor: Spot, before: [Slot], after: [Slot], may_repin
     not slot.is_pinned
       or (may_repin and at == first_moved - 1)
       or after.get(if at < first_moved { at } else { at + shift }) == slot
+  }
+}
+
+// Each kept rival is still kept, unless it has the words of the one that she let go.
+pub spec fn keeps_rivals(before: Album, after: Album, let_go: Rival?) -> Bool {
+  every rival in before.kept {
+    (let_go is some(chosen) and chosen.words == rival.words) or after.kept.has(rival)
   }
 }
