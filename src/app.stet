@@ -29,10 +29,14 @@ pub type App {
   pub readonly known: Lexicon,
   pub readonly pad: Notepad,
   pub readonly album: Album,
-  pub readonly rivals: List<Rival> = [],  // to the sentence that has the cursor
+  pub readonly rivals: List<Rival>,  // to the sentence that has the cursor
   pub readonly mode: Mode = :writing,
   pub readonly feedback: Feedback = Feedback {},
 }
+  // The rivals under "This sentence" are never out of date.
+  claim @rivals == rivals.funniest(@known, @pad.current())
+  claim every rival in @rivals { rivals.is_rival_to(rival, @pad.current()) }
+
   // These cover any method that's added later too. The ones that are let off have narrower claims.
   claim every method except [obey, toggle] { keeps_ended(old @pad, @pad, may_reopen: false) }
   claim every method except [obey, toggle, pin_another, finish_spelling] { @pad == old @pad }
@@ -45,7 +49,7 @@ table explain(refusal: Refusal) -> Str {
   :wrong_keys => "That word has other keys."
 }
 
-pub fn App.new(take known: Lexicon) -> App { App { known, pad: Notepad.new(), album: Album.new() } }
+pub fn App.new(take known: Lexicon) -> App { App.restore(known, Notepad.new(), Album.new()) }
 
 // The text may not be the one that the notes were written with, so they're read again.
 pub fn App.restore(take known: Lexicon, take pad: Notepad, take book: Album) -> App {
@@ -54,9 +58,7 @@ pub fn App.restore(take known: Lexicon, take pad: Notepad, take book: Album) -> 
   claim keeps_pins(old pad, result.pad, may_repin: false)
 
   pad.reread(known)
-  var state = App { known, pad, album: book }
-  state.find_rivals()
-  state
+  App { rivals: rivals.funniest(known, pad.current()), known, pad, album: book }
 }
 
 pub fn App.obey(edit self, command: Command) {
@@ -73,12 +75,10 @@ pub fn App.obey(edit self, command: Command) {
   before = @pad.current().slots
   @feedback = Feedback { pressed: if command is :press(key) { key } else { none } }
   @pad.obey(@known, command) catch refusal { return @refuse(refusal) }
+  @rivals = rivals.funniest(@known, @pad.current())
   if @pad.line == line { @feedback.flickers = flickers(before, @pad.current().slots) }
   if command is :end(_) { @collect_from(line) }
-  @find_rivals()
 }
-
-fn App.find_rivals(edit self) { @rivals = rivals.funniest(@known, @pad.current()) }
 
 fn App.collect_from(edit self, line: Size) {
   if rivals.funniest(@known, @pad.sentences[line]).first() is some(best) { @album.collect(best) }
@@ -144,9 +144,12 @@ pub fn App.finish_spelling(edit self) {
   claim keeps_pins(old @pad, @pad, may_repin: true)
 
   :spelling(draft) = replace(edit @mode, :writing) else return
+  before = @pad.current().slots
   @known.learn(draft.word)
-  @obey(:pin(draft.word))
   @pad.reread(@known)
+  @rivals = rivals.funniest(@known, @pad.current())
+  @obey(:pin(draft.word))
+  @feedback.flickers = flickers(before, @pad.current().slots)
 }
 
 // Returns what the side pane lists, from the top.

@@ -27,6 +27,15 @@ test "a word flickers when the one before it is erased" {
   expect app.feedback.flickers == [Flicker { at: 0, was: word_for("home"), now: word_for("good") }]
 }
 
+test "learning a word makes its twin flicker, and the rivals follow" {
+  var app = app_after("4663 468 468")
+  app.start_spelling()
+  for letter in [keypad.Letter('g'), 'n', 'u'] { app.spell((edit draft) => draft.choose(letter)) }
+  app.finish_spelling()
+  expect app.feedback.flickers == [Flicker { at: 1, was: word_for("hot"), now: word_for("gnu") }]
+  expect app.rivals.size == 3 and app.rivals.all(rival => rival.text().ends_with(" gnu gnu"))
+}
+
 test "stepping through the readings pins each in turn, and goes round" {
   var app = app_after("4663 "), seen = List<Text>()
   for step in [1, 1, 1, -1] {

@@ -56,9 +56,15 @@ pub spec fn is_reading_of(words: [Word], slots: [Slot]) -> Bool {
   }
 }
 
+pub spec fn is_rival_to(rival: Rival, original: Sentence) -> Bool {
+  is_reading_of(rival.words, original.slots)
+    and rival.meant == original.slots.map(slot => slot.word)
+    and rival.mark == original.mark
+}
+
 // Returns a few rivals, funniest first.
 pub fn funniest(known: Lexicon, original: Sentence) -> List<Rival> {
-  claim every rival in result { is_reading_of(rival.words, original.slots) }
+  claim every rival in result { is_rival_to(rival, original) }
 
   meant = original.words()
   swaps = promising_swaps(known, original.slots, meant)
