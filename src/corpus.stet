@@ -1,5 +1,5 @@
 // What a text teaches: its words, how often each comes, and how often it follows each other word.
-import ./keypad { Key }
+import ./keypad { Key, key_of }
 import ./prose
 import ./word { Word, matches }
 
@@ -11,6 +11,13 @@ type Followers { counts: Map<Size, Size> = Map(), total: Size = 0 }
 
 type Entry { id: Size, count: Size = 0, followers: Followers = Followers {} }
 
+type Tally {
+  entries: Map<Word, Entry> = Map(),
+  openers: Followers = Followers {},
+  word_count: Size = 0,
+}
+  claim every _, entry in @entries { entry.count > 0 }
+
 // Which words have which keys.
 type Index { words: Map<List<Key>, List<Word>> = Map() }
   claim every keys, group in @words {
@@ -18,12 +25,11 @@ type Index { words: Map<List<Key>, List<Word>> = Map() }
   }
 
 pub type Corpus {
-  entries: Map<Word, Entry> = Map(),
-  openers: Followers = Followers {},
-  index: Index = Index {},
-  stems: Map<List<Key>, Word> = Map(),  // the commonest word that begins with these keys
-  pub readonly word_count: Size = 0,
+  tally: Tally,
+  index: Index,
+  stems: Map<List<Key>, Word>,  // the commonest word that begins with these keys
 }
+  claim every known: Word { @index.has(known) == @tally.entries.has(known) }
 
 type Place = opening | after(Word) | interrupted
 
@@ -32,14 +38,41 @@ fn Followers.add(edit self, id: Size) {
   @total += 1
 }
 
-fn Index.add(edit self, new: Word) { @words.get_or_insert(new.keys(), []).push(new) }
+spec fn Index.has(self, wanted: Word) -> Bool {
+  @words.get(wanted.letters.map(letter => key_of(letter))) is some(group) and group.has(wanted)
+}
+
+fn Index.add(edit self, new: Word) {
+  claim every known: Word { @has(known) == (known == new or (old self).has(known)) }
+
+  @words.get_or_insert(new.keys(), []).push(new)
+}
+
+fn Index.of(words: [Word]) -> Index {
+  claim every known: Word { result.has(known) == words.has(known) }
+
+  var index = Index {}
+  for at, new in words {
+    invariant every known: Word { index.has(known) == words[..at].has(known) }
+
+    index.add(new)
+  }
+
+  index
+}
 
 pub fn Corpus.learn(text: Str) -> Corpus {
-  var corpus = Corpus {}, place = Place.opening
+  tally = Tally.of(text)
+  commonest_first = tally.entries.keys().sorted_by(each => -tally.entries[each].count)
+  Corpus { index: Index.of(commonest_first), stems: stems_of(commonest_first), tally }
+}
+
+fn Tally.of(text: Str) -> Tally {
+  var tally = Tally {}, place = Place.opening
   prose.each_token(text, token => {
     place = match token {
       :word(seen) => {
-        corpus.count_word(place, seen)
+        tally.count_word(place, seen)
         :after(seen)
       }
       :sentence_end => :opening
@@ -47,11 +80,10 @@ pub fn Corpus.learn(text: Str) -> Corpus {
     }
   })
 
-  corpus.index_words()
-  corpus
+  tally
 }
 
-fn Corpus.count_word(edit self, place: Place, seen: Word) {
+fn Tally.count_word(edit self, place: Place, seen: Word) {
   next_id = @entries.size
   edit entry = @entries.get_or_insert(seen, Entry { id: next_id })
   entry.count += 1
@@ -64,21 +96,28 @@ fn Corpus.count_word(edit self, place: Place, seen: Word) {
   }
 }
 
-fn Corpus.index_words(edit self) {
-  for known in @entries.keys().sorted_by(each => -@count(each)) {
-    @index.add(known)
+fn stems_of(commonest_first: [Word]) -> Map<List<Key>, Word> {
+  var stems = Map<List<Key>, Word>()
+  for known in commonest_first {
     keys = known.keys()
-    for size in 1..=min(keys.size, longest_stem) { _ = @stems.get_or_insert(keys[..size], known) }
+    for size in 1..=min(keys.size, longest_stem) { _ = stems.get_or_insert(keys[..size], known) }
   }
+
+  stems
 }
 
-pub fn Corpus.vocabulary_size(self) -> Size { @entries.size }
+pub fn Corpus.word_count(self) -> Size { @tally.word_count }
 
-pub fn Corpus.count(self, wanted: Word) -> Size { @entries.get(wanted)?.count else 0 }
+pub fn Corpus.vocabulary_size(self) -> Size { @tally.entries.size }
+
+pub fn Corpus.count(self, wanted: Word) -> Size { @tally.entries.get(wanted)?.count else 0 }
 
 // Returns the words that these keys type, commonest first.
 pub fn Corpus.words_for(self, keys: [Key]) -> List<Word> {
-  claim every found in result { matches(found, keys) }
+  claim every found in result { matches(found, keys) and @count(found) > 0 }
+  claim every known: Word {
+    if matches(known, keys) and @count(known) > 0 { result.has(known) }
+  }
 
   @index.words.get(keys) else []
 }
@@ -98,13 +137,18 @@ pub data PairCount { seen: Size, out_of: Size, kinds: Size }
 
 // If `previous` is none, this counts the sentences that open with `next`.
 pub fn Corpus.pair(self, previous: Word?, next: Word) -> PairCount {
-  some(first) = previous else return @count_among(@openers, next)
-  entry = @entries.get(first) else return PairCount { seen: 0, out_of: 0, kinds: 0 }
+  some(first) = previous else return @count_among(@tally.openers, next)
+  entry = @tally.entries.get(first) else return PairCount { seen: 0, out_of: 0, kinds: 0 }
   @count_among(entry.followers, next)
 }
 
 fn Corpus.count_among(self, followers: Followers, next: Word) -> PairCount {
-  seen = if @entries.get(next) is some(entry) { followers.counts.get(entry.id) else 0 } else { 0 }
+  seen = if @tally.entries.get(next) is some(entry) {
+    followers.counts.get(entry.id) else 0
+  } else {
+    0
+  }
+
   PairCount { seen, out_of: followers.total, kinds: followers.counts.size }
 }
 

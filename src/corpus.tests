@@ -4,7 +4,7 @@ const sample = "Good dog. Go home, dog! Go home; good morning. Go on home."
 
 test "words are counted whatever their case" {
   corpus = Corpus.learn(sample)
-  expect corpus.word_count == 12 and corpus.vocabulary_size() == 6
+  expect corpus.word_count() == 12 and corpus.vocabulary_size() == 6
   expect corpus.count(word_for("good")) == 2 and corpus.count(word_for("cat")) == 0
 }
 

@@ -28,6 +28,13 @@ pub fn Lexicon.offers(self, keys: [Key]) -> List<Word> {
   claim result.size > 0
   claim every offer in result { matches(offer, keys) }
 
+  // No known word is left out, and a guess is offered only if there's none.
+  claim every known: Word {
+    if @knows(known) and matches(known, keys) { result.has(known) }
+  }
+
+  claim result.size == 1 or every offer in result { @knows(offer) }
+
   own = @spelled.filter(each => each.has_keys(keys) and @corpus.value.count(each) == 0)
   known = own.keys() + @corpus.value.words_for(keys)
   if known.is_empty() { [@guess(keys)] } else { known }
@@ -65,7 +72,7 @@ pub fn Lexicon.affinity(self, previous: Word?, next: Word) -> Int {
 
 // Every word counts once more than it was seen, so that an unknown one has a chance too.
 fn Lexicon.chance(self, wanted: Word) -> F64 {
-  text_total = @corpus.word_count + @corpus.value.vocabulary_size()
+  text_total = @corpus.value.word_count() + @corpus.value.vocabulary_size()
   F64(@count(wanted) + 1) / F64(text_total + @spelled.size * (spelled_count + 1) + 1)
 }
 

@@ -41,7 +41,7 @@ fn learn(file: cli.File?) -> Corpus {
   given = file else return Corpus.learn(corpus.village_text)
   text = io.read_text(given.path()) catch e { fail Failure { message: "can't read the text: {e}" } }
   learned = Corpus.learn(text)
-  if learned.word_count == 0 {
+  if learned.word_count() == 0 {
     fail Failure { message: "the text has no words in the letters a to z" }
   }
 
