@@ -3,7 +3,7 @@ import ./album { Album }
 import ./keypad { Key }
 import ./lexicon { Lexicon }
 import ./notepad { Command, Notepad }
-import ./promises { keeps_ended, keeps_pins, keeps_rivals }
+import ./promises { keeps_ended, keeps_pins, keeps_rivals, shows_likeliest }
 import ./rivals { Rival }
 import ./sentence { Refusal, Slot }
 import ./spelling { NotOnKey, Spelling }
@@ -33,6 +33,8 @@ pub type App {
   pub readonly mode: Mode = :writing,
   pub readonly feedback: Feedback = Feedback {},
 }
+  claim shows_likeliest(@known, @pad)
+
   // The rivals under "This sentence" are never out of date.
   claim @rivals == rivals.funniest(@known, @pad.current())
   claim every rival in @rivals { rivals.is_rival_to(rival, @pad.current()) }

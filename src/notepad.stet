@@ -77,6 +77,7 @@ pub fn Notepad.obey(edit self, known: Lexicon, command: Command) {
 
   claim promises.keeps_ended(old self, self, may_reopen: command is :reopen)
   claim promises.keeps_pins(old self, self, may_repin: command is :pin(_) | :unpin)
+  claim if promises.shows_likeliest(known, old self) { promises.shows_likeliest(known, self) }
   claim if fails { self == old self }
 
   // Ending freezes the very words that were showing.
@@ -123,6 +124,7 @@ pub fn Notepad.obey(edit self, known: Lexicon, command: Command) {
 pub fn Notepad.reread(edit self, known: Lexicon) {
   claim @sentences.size == (old @sentences).size
   claim every line, before in old @sentences { is_reread(before, @sentences[line]) }
+  claim promises.shows_likeliest(known, self)
 
   @sentences = @sentences.map(each => reread_unless_ended(known, each))
 }
@@ -135,6 +137,7 @@ spec fn is_reread(before: Sentence, after: Sentence) -> Bool {
 
 fn reread_unless_ended(known: Lexicon, before: Sentence) -> Sentence {
   claim is_reread(before, result)
+  claim result.mark is not none or sentence.is_likeliest(known, result.slots)
 
   var after = before
   if after.mark is none { after.reopen(known) }

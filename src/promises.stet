@@ -1,5 +1,6 @@
-// What a change has to leave alone, in the words of the claims. None of this runs.
+// The rules that the claims on the notepad, the app and the keys share. None of this runs.
 import ./album { Album }
+import ./lexicon { Lexicon }
 import ./notepad { Notepad, Spot }
 import ./rivals { Rival }
 import ./sentence { Slot }
@@ -48,5 +49,12 @@ spec fn keeps_pins_around(cursor: Spot, before: [Slot], after: [Slot], may_repin
 pub spec fn keeps_rivals(before: Album, after: Album, let_go: Rival?) -> Bool {
   every rival in before.kept {
     (let_go is some(chosen) and chosen.words == rival.words) or after.kept.has(rival)
+  }
+}
+
+// Each unfinished sentence shows its likeliest reading, whether or not it has the cursor.
+pub spec fn shows_likeliest(known: Lexicon, pad: Notepad) -> Bool {
+  every each in pad.sentences {
+    each.mark is not none or sentence.is_likeliest(known, each.slots)
   }
 }

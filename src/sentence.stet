@@ -1,7 +1,7 @@
 // One sentence: the keys that were pressed for each word, and how they read.
 import ./keypad { Key }
 import ./lexicon { Lexicon }
-import ./reading
+import ./reading { surprise_from }
 import ./word { Word, matches }
 
 pub type Slot {
@@ -31,6 +31,11 @@ pub type Refusal = ended | pinned | no_word | wrong_keys
 pub fn Slot.choices(self, known: Lexicon) -> List<Word> {
   claim result.size > 0 and every choice in result { matches(choice, @keys) }
   claim if @is_pinned { result == [@word] }
+  claim every other: Word {
+    if could_replace(known, self, other) { result.has(other) }
+  }
+
+  claim result.size == 1 or every choice in result { known.knows(choice) }
 
   if @is_pinned { [@word] } else { known.offers(@keys) }
 }
@@ -71,6 +76,33 @@ pub spec fn is_kept(before: Slot, after: Slot) -> Bool {
   after.keys == before.keys
     and after.is_pinned == before.is_pinned
     and (not before.is_pinned or after.word == before.word)
+}
+
+spec fn could_replace(known: Lexicon, slot: Slot, other: Word) -> Bool {
+  not slot.is_pinned and known.knows(other) and matches(other, slot.keys)
+}
+
+spec fn is_alternative(known: Lexicon, slots: [Slot], other: [Word]) -> Bool {
+  other.size == slots.size and every at, slot in slots {
+    other[at] == slot.word or could_replace(known, slot, other[at])
+  }
+}
+
+// A guess shows only where no known word could, and no way of changing any of the unpinned words
+// to known ones with the same keys would be less surprising.
+pub spec fn is_likeliest(known: Lexicon, slots: [Slot]) -> Bool {
+  opaque
+
+  shown = slots.map(slot => slot.word)
+  has_no_needless_guess = every slot in slots {
+    known.knows(slot.word) or every other: Word { not could_replace(known, slot, other) }
+  }
+
+  has_no_needless_guess and every other: List<Word> {
+    if is_alternative(known, slots, other) {
+      surprise_from(known, shown, 0) <= surprise_from(known, other, 0)
+    }
+  }
 }
 
 // Every slot but the one at `at` is kept, though those after it move along if it came or went.
@@ -117,6 +149,7 @@ pub fn Sentence.revise(edit self, known: Lexicon, at: Size, revision: Revision) 
   }
 
   claim if succeeds { keeps_others(old @slots, @slots, at, revision) }
+  claim if succeeds { is_likeliest(known, @slots) }
 
   if @refusal(at, revision) is some(reason) { fail reason }
   match revision {
@@ -147,9 +180,23 @@ pub fn Sentence.refusal(self, at: Size, revision: Revision) -> Refusal? {
 
 fn reread(known: Lexicon, slots: [Slot]) -> List<Slot> {
   claim result.size == slots.size and every at in 0..slots.size { is_kept(slots[at], result[at]) }
+  claim is_likeliest(known, result)
 
-  words = reading.likeliest(known, slots.map(slot => slot.choices(known)))
-  List.filled_by(slots.size, at => Slot { ..slots[at], word: words[at] })
+  choices = slots.map(slot => slot.choices(known))
+  words = reading.likeliest(known, choices)
+  chosen = List.filled_by(slots.size, at => Slot { ..slots[at], word: words[at] })
+  prove chosen.map(slot => slot.word) == words
+  prove every at in 0..slots.size {
+    every other: Word {
+      if could_replace(known, chosen[at], other) { choices[at].has(other) }
+    }
+  }
+
+  prove every other: List<Word> {
+    if is_alternative(known, chosen, other) { reading.is_chosen_from(other, choices) }
+  }
+
+  chosen
 }
 
 // Freezes the reading that's showing.
@@ -166,6 +213,7 @@ pub fn Sentence.end(edit self, mark: Mark) {
 pub fn Sentence.reopen(edit self, known: Lexicon) {
   claim @mark is none and @slots.size == (old @slots).size
   claim every at in 0..@slots.size { is_kept((old @slots)[at], @slots[at]) }
+  claim is_likeliest(known, @slots)
 
   @mark = none
   @slots = reread(known, @slots)
