@@ -15,7 +15,7 @@
 
 ## Other rules
 - Keys that type no known word show a guess, which is the start of the nearest known word if there is one.
-- The odds come from the text alone. What she writes teaches nothing, apart from a new word that she spells, which counts as seen three times.
+- The odds come from the text alone. What she writes teaches nothing, apart from a new word that she spells, which counts as seen three times. A pair's odds are rounded to a thousandth of a bit.
 - In the text, case and accents are ignored. A full stop, `!`, `?`, `…` or a blank line ends a sentence. Words aren't a pair across `;`, `:`, a parenthesis, a number or a word that the keys can't type.
 - A text that isn't UTF-8, or has no words, is refused.
 - Spelling chooses letters for the keys that were pressed, and never changes the keys.

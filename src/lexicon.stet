@@ -8,12 +8,22 @@ import ./word { Word, matches }
 const spelled_count = 3
 
 // The corpus is shared, because the whole state of the program is copied at each key.
-pub type Lexicon { corpus: Frozen<Corpus>, pub readonly spelled: Set<Word> = Set() }
+pub type Lexicon {
+  corpus: Frozen<Corpus>,
+  pub readonly spelled: Set<Word> = Set(),
+  new_count: Size = 0,  // how many of those the text lacks
+}
 
 pub fn Lexicon.new(take learned: Corpus) -> Lexicon { Lexicon { corpus: Frozen.of(learned) } }
 
 // Adds a word that she spelled out. It's remembered even if this text has it, as the next may not.
-pub fn Lexicon.learn(edit self, new: Word) { @spelled.add(new) }
+pub fn Lexicon.learn(edit self, new: Word) {
+  claim @knows(new)
+  claim every other: Word { other == new or @count(other) == (old self).count(other) }
+
+  if not @knows(new) { @new_count += 1 }
+  @spelled.add(new)
+}
 
 pub fn Lexicon.count(self, wanted: Word) -> Size {
   seen = @corpus.value.count(wanted)
@@ -73,7 +83,7 @@ pub fn Lexicon.affinity(self, previous: Word?, next: Word) -> Int {
 // Every word counts once more than it was seen, so that an unknown one has a chance too.
 fn Lexicon.chance(self, wanted: Word) -> F64 {
   text_total = @corpus.value.word_count() + @corpus.value.vocabulary_size()
-  F64(@count(wanted) + 1) / F64(text_total + @spelled.size * (spelled_count + 1) + 1)
+  F64(@count(wanted) + 1) / F64(text_total + @new_count * (spelled_count + 1) + 1)
 }
 
 fn surprise_of(chance: F64) -> Cost {

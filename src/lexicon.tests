@@ -1,4 +1,5 @@
 import ./helpers { keys_for, lexicon_of, small_lexicon, text_of, word_for }
+import ./model { Odds, Piece }
 
 test "every known word for the keys is offered, commonest first" {
   expect text_of(small_lexicon().offers(keys_for("4663"))) == "home good gone hood"
@@ -27,4 +28,32 @@ test "a spelled word is offered first, and no word is offered twice" {
   var known = small_lexicon()
   for spelled in ["hoof", "good", "hoof", "gnu"] { known.learn(word_for(spelled)) }
   expect text_of(known.offers(keys_for("4663"))) == "hoof home good gone hood"
+}
+
+test "spelling a word that the text has leaves the odds alone" {
+  var known = lexicon_of("a")
+  before = known.surprise(none, word_for("b"))
+  known.learn(word_for("a"))
+  expect known.surprise(none, word_for("b")) == before
+}
+
+type Spelled = good | hood | a | c
+
+test "any text gives the model's words and odds" (pieces: List<Piece>, spelled: List<Spelled>) {
+  var known = lexicon_of(model.prose_of(pieces)), odds = Odds.of(pieces)
+  for own in spelled {
+    known.learn(word_for(own.name))
+    odds.learn(own.name)
+  }
+
+  words = ["good", "home", "gone", "hood", "go", "in", "well", "we'll", "a", "b", "c"]
+  for next in words {
+    offers = known.offers(word_for(next).keys()).filter(offer => known.knows(offer))
+    expect offers.map(offer => offer.text()).sorted()
+      == odds.words_for(model.digits_of(next)).sorted()
+    for previous in [".", "good", "hood", "in", "we'll", "a"] {
+      exact = -1000.0 * odds.chance(previous, next).log2()
+      expect (F64(known.surprise(Word.parse(previous), word_for(next))) - exact).abs() < 0.501
+    }
+  }
 }

@@ -1,6 +1,8 @@
+import random
 import ./helpers {
   every_reading, lexicon_of, sentence_for, small_lexicon, total_surprise, word_for,
 }
+import ./model { Odds }
 
 test "erasing a word lets the one before it change back" {
   known = small_lexicon()
@@ -75,5 +77,20 @@ test "after any revisions, no reading that keeps the pins is likelier" (steps: L
 
     least = every_reading(allowed).map(words => total_surprise(known, words)).min()
     expect total_surprise(known, typed.words()) == least
+  }
+}
+
+test "with any text and any pins, the reading is the model's likeliest" (seed: u64) {
+  var rng = random.new(seed)
+  pieces = model.draw_pieces(edit rng)
+  known = lexicon_of(model.prose_of(pieces))
+  words = ["good", "home", "hoof", "go", "in", "well", "a", "b", "zzz"]
+  meant = List.filled_by(1 + rng.below(6), _ => words[rng.below(words.size)])
+  var typed = sentence_for(known, meant.join(" "))
+  for _ in 0..3 {
+    expect Odds.of(pieces)
+      .is_likeliest(typed.slots.map(slot => (slot.word.text().lower_ascii(), slot.is_pinned)))
+    at = rng.below(meant.size)
+    typed.revise(known, at, :pin(word_for(meant[at])))
   }
 }
