@@ -1,0 +1,189 @@
+// Presses drawn keys with drawn texts, and checks the five rules after each key.
+// What a key should do is worked out here on plain strings. Only the cursor and the mode are
+// taken from the program.
+import random { Rng }
+import ./helpers { lexicon_of }
+import ./model { Odds, digits_of }
+import ./saved
+import ./word { Word }
+
+data Typed { digits: Text, text: Text = "", is_pinned: Bool = false }
+data Line { words: List<Typed> = [], mark: Text = "" }
+
+// What the notes should hold. `kept` has the words of each kept rival.
+data Expected { lines: List<Line>, kept: List<Text> = [], spelled: List<Text> = [], odds: Odds }
+
+fn plain(word: Word) -> Text { word.text().lower_ascii() }
+
+fn phrase(words: [Word]) -> Text { words.map(each => plain(each)).join(" ") }
+
+fn lines_of(state: App) -> List<Line> {
+  state.pad.sentences.map(each => Line {
+    words: each.slots.map(slot => Typed {
+      digits: keypad.digits(slot.keys),
+      text: plain(slot.word),
+      is_pinned: slot.is_pinned,
+    }),
+    mark: each.mark?.text else "",
+  })
+}
+
+// Blanks the words that are free to change, which rule 2 judges.
+fn settled(take lines: List<Line>) -> List<Line> {
+  for edit line in lines {
+    for edit each in line.words {
+      if line.mark.is_empty() and not each.is_pinned { each.text = "" }
+    }
+  }
+
+  lines
+}
+
+fn Expected.follow(edit self, key: tui.Key, before: App, after: App) {
+  match before.mode {
+    :writing => {
+      write(edit @lines[before.pad.line], key, before, after)
+      if not @lines[@lines.size - 1].mark.is_empty() { @lines.push(Line {}) }
+    }
+    :spelling(draft) => if key is :enter {
+      edit spelled = @lines[before.pad.line].words[before.pad.focus() else panic("no word")]
+      spelled = Typed { digits: spelled.digits, text: plain(draft.word), is_pinned: true }
+      @spelled.push(plain(draft.word))
+      @odds.learn(plain(draft.word))
+    }
+    :browsing(at) => {
+      selected = phrase(before.pane_entries()[at].1.words)
+      if key is :enter { @kept.push_unique(selected) }
+      if key is :backspace | :delete { @kept.retain(each => each != selected) }
+    }
+  }
+}
+
+fn write(edit line: Line, key: tui.Key, before: App, after: App) {
+  if not line.mark.is_empty() {
+    if key is :enter { line.mark = "" }
+    return
+  }
+
+  (at, is_on_word) = match before.pad.spot {
+    :on(here) => (Int(here), true)
+    :before(here) => (here - 1, false)
+  }
+
+  is_open = is_on_word and not line.words[at].is_pinned
+  match key {
+    :char(digit) if digit is '2'..='9' => if is_open {
+      line.words[at].digits.push_char(digit)
+    } else {
+      line.words.insert(at + 1, Typed { digits: "{digit}" })
+    }
+    :char(mark) if mark is '.' | '!' | '?' and not line.words.is_empty() => line.mark = "{mark}"
+    :backspace if is_open => {
+      _ = line.words[at].digits.pop()
+      if line.words[at].digits.is_empty() { _ = line.words.remove(at) }
+    }
+    :enter if at >= 0 => line.words[at].is_pinned = not line.words[at].is_pinned
+    :up | :down if at >= 0 => {
+      line.words[at].is_pinned = true
+      line.words[at].text = plain(after.pad.current().slots[at].word)
+    }
+    else => {}
+  }
+}
+
+// Saves the notes, and loads them with a new text.
+fn Expected.reload(edit self, edit state: App, edit rng: Rng) {
+  pieces = model.draw_pieces(edit rng)
+  state = saved.decode(lexicon_of(model.prose_of(pieces)), saved.encode(state))
+  @odds = Odds.of(pieces)
+  for own in @spelled { @odds.learn(own) }
+  @lines.retain(line => not line.words.is_empty())
+  if @lines.last()?.mark != "" { @lines.push(Line {}) }
+}
+
+fn Expected.check(edit self, state: App) {
+  // Rules 3 and 4, and that each word has the keys that were pressed for it.
+  lines = lines_of(state)
+  expect settled(lines) == settled(@lines)
+  @lines = lines
+
+  // Rules 1 and 2.
+  for line in @lines {
+    expect line.words.all(each => digits_of(each.text) == each.digits)
+    if line.mark.is_empty() {
+      expect @odds.is_likeliest(line.words.map(each => (copy each.text, each.is_pinned)))
+    }
+  }
+
+  current = @lines[state.pad.line].words
+  for (shelf, rival) in state.pane_entries() {
+    expect rival.words.map(each => digits_of(plain(each)))
+      == rival.meant.map(each => digits_of(plain(each)))
+    if shelf is :current {
+      expect rival.meant.map(each => plain(each)) == current.map(each => copy each.text)
+      for at, each in current {
+        expect not each.is_pinned or plain(rival.words[at]) == each.text
+      }
+    }
+  }
+
+  // Rule 5.
+  expect state.album.kept.map(rival => phrase(rival.words)) == @kept
+}
+
+// Some keys come in runs, so that whole words, spellings and visits to the pane are common.
+fn draw_keys(edit rng: Rng, state: App) -> List<tui.Key> {
+  // The model tries every reading, so a long sentence is soon ended.
+  if state.mode is :writing and state.pad.current().slots.size >= 5 and rng.below(2) == 0 {
+    return [:char('.')]
+  }
+
+  runs = ["4663 ", "4663", "46 ", "9355 ", "2 ", "2", "6", " ", ".", "?", "*", "*44", "* '"]
+  singles: List<tui.Key> = [
+    :enter,
+    :enter,
+    :enter,
+    :tab,
+    :backspace,
+    :backspace,
+    :delete,
+    :escape,
+    :up,
+    :down,
+    :left,
+    :left,
+    :right,
+    :home,
+    :end,
+    :page_up,
+    :page_down,
+  ]
+  choice = rng.below(runs.size + singles.size)
+  if choice < runs.size {
+    runs[choice].char_list().map(char => tui.Key.char(char))
+  } else {
+    [singles[choice - runs.size]]
+  }
+}
+
+test "whatever is pressed, saved or loaded, the five rules hold" (seed: u64) {
+  var rng = random.new(seed), state = App.new(lexicon_of(""))
+  var expected = Expected { lines: [], odds: Odds.of([]) }
+  expected.reload(edit state, edit rng)
+  var session = ui.Session.new((80, 24))
+  for _ in 0..80 {
+    if rng.below(30) == 0 {
+      expected.reload(edit state, edit rng)
+      expected.check(state)
+    }
+
+    for key in draw_keys(edit rng, state) {
+      if key is :escape and state.mode is :writing { continue }  // That would quit.
+      before = state
+      session.send_event(:key(key, :plain))
+      _ = session.render((edit provider) => with ui.View = edit provider { listen(edit state) })
+      expected.follow(key, before, state)
+      expected.check(state)
+    }
+  }
+}
