@@ -78,7 +78,7 @@ pub fn App.obey(edit self, command: Command) {
   @feedback = Feedback { pressed: if command is :press(key) { key } else { none } }
   @pad.obey(@known, command) catch refusal { return @refuse(refusal) }
   @rivals = rivals.funniest(@known, @pad.current())
-  if @pad.line == line { @feedback.flickers = flickers(before, @pad.current().slots) }
+  if @pad.line == line { @feedback.flickers = flickers(before, @pad) }
   if command is :end(_) { @collect_from(line) }
 }
 
@@ -86,12 +86,19 @@ fn App.collect_from(edit self, line: Size) {
   if rivals.funniest(@known, @pad.sentences[line]).first() is some(best) { @album.collect(best) }
 }
 
-// A command changes one slot at most, so the others line up from the front or from the back.
-fn flickers(before: [Slot], after: [Slot]) -> List<Flicker> {
-  var found = List<Flicker>(), is_past_change = false
+// A word only comes or goes at the cursor, so those before it line up from the front, and the
+// rest from the back.
+fn flickers(before: [Slot], pad: Notepad) -> List<Flicker> {
+  after = pad.current().slots
+  cursor = match pad.spot {
+    :on(at) | :before(at) => at
+  }
+
+  shift = after.size - before.size
+  var found = List<Flicker>()
   for at, now in after {
-    is_past_change = is_past_change or before.get(at)?.keys != now.keys
-    was = before.get(if is_past_change { at + before.size - after.size } else { at }) else continue
+    if shift > 0 and at == cursor { continue }
+    was = before[if at < cursor { at } else { at - shift }]
     if was.keys == now.keys and was.word != now.word and not now.is_pinned {
       found.push(Flicker { at, was: was.word, now: now.word })
     }
@@ -151,7 +158,7 @@ pub fn App.finish_spelling(edit self) {
   @pad.reread(@known)
   @rivals = rivals.funniest(@known, @pad.current())
   @obey(:pin(draft.word))
-  @feedback.flickers = flickers(before, @pad.current().slots)
+  @feedback.flickers = flickers(before, @pad)
 }
 
 // Returns what the side pane lists, from the top.

@@ -1,4 +1,4 @@
-import ./helpers { keys_for, small_lexicon, word_for }
+import ./helpers { keys_for, lexicon_of, small_lexicon, word_for }
 
 fn type_words(edit app: App, typed: Str) {
   for char in typed.chars {
@@ -25,6 +25,14 @@ test "a word flickers when the one before it is erased" {
   expect app.pad.text() == "I home"
   app.obey(:backspace)
   expect app.feedback.flickers == [Flicker { at: 0, was: word_for("home"), now: word_for("good") }]
+}
+
+test "a word that comes or goes isn't taken for a neighbor with the same keys" {
+  var app = App.new(lexicon_of("A b. A b."))
+  type_words(edit app, "2 2")
+  expect app.pad.text() == "A b" and app.feedback.flickers.is_empty()
+  for command in [Command.move(:left), :backspace] { app.obey(command) }
+  expect app.feedback.flickers == [Flicker { at: 0, was: word_for("b"), now: word_for("a") }]
 }
 
 test "learning a word makes its twin flicker, and the rivals follow" {

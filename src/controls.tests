@@ -2,8 +2,10 @@
 // What a key should do is worked out here on plain strings. Only the cursor and the mode are
 // taken from the program.
 import random { Rng }
+import extra/tui { Style }
 import ./helpers { lexicon_of }
 import ./model { Odds, digits_of }
+import ./page
 import ./saved
 import ./word { Word }
 
@@ -131,6 +133,37 @@ fn Expected.check(edit self, state: App) {
   expect state.album.kept.map(rival => phrase(rival.words)) == @kept
 }
 
+// The colors of the page's words, if these lines are what the words were before the key.
+fn Expected.styles(self, state: App) -> List<Style> {
+  var styles = List<Style>()
+  for row, line in lines_of(state) {
+    if not line.mark.is_empty() { continue }
+    for at, now in line.words {
+      was = @lines[row].words[at].text
+      is_current = row == state.pad.line
+      style = if now.is_pinned {
+        Style { color: :yellow, underline: true }
+      } else if is_current and was != now.text and digits_of(was) == now.digits {
+        Style { color: :magenta, bold: true }
+      } else if @odds.knows(now.text) {
+        Style { color: :cyan }
+      } else {
+        Style { color: :red, italic: true }
+      }
+
+      styles.push(Style { ..style, reverse: is_current and state.pad.spot == :on(at) })
+    }
+  }
+
+  styles
+}
+
+fn colors_drawn(state: App) -> List<Style> {
+  var frame = tui.Frame.new((100, 6 * state.pad.sentences.size))
+  page.draw(edit frame, state)
+  frame.runs().flat_map(row => row.map(run => run.style)).filter(style => style.color != :usual)
+}
+
 // Some keys come in runs, so that whole words, spellings and visits to the pane are common.
 fn draw_keys(edit rng: Rng, state: App) -> List<tui.Key> {
   // The model tries every reading, so a long sentence is soon ended.
@@ -166,7 +199,9 @@ fn draw_keys(edit rng: Rng, state: App) -> List<tui.Key> {
   }
 }
 
-test "whatever is pressed, saved or loaded, the five rules hold" (seed: u64) {
+test "whatever is pressed, saved or loaded, the five rules hold and the colors are right" (
+  seed: u64,
+) {
   var rng = random.new(seed), state = App.new(lexicon_of(""))
   var expected = Expected { lines: [], odds: Odds.of([]) }
   expected.reload(edit state, edit rng)
@@ -183,6 +218,14 @@ test "whatever is pressed, saved or loaded, the five rules hold" (seed: u64) {
       session.send_event(:key(key, :plain))
       _ = session.render((edit provider) => with ui.View = edit provider { listen(edit state) })
       expected.follow(key, before, state)
+
+      // A key that means nothing here leaves the last one's flickers showing.
+      if key is :delete | :char('\'') {
+        expect colors_drawn(state) == colors_drawn(before)
+      } else {
+        expect colors_drawn(state) == expected.styles(state)
+      }
+
       expected.check(state)
     }
   }

@@ -99,6 +99,52 @@ test "the pane scrolls to the selection" {
 
 test "an empty pane can't be entered" { expect screen_after("\t").contains("no rivals") }
 
+// Returns what's drawn in just this style, from the top of the screen.
+fn drawn_in(style: Style, typed: Str) -> List<Text> {
+  frame_after(typed)
+    .runs()
+    .flat_map(row => row.filter(run => run.style == style).map(run => copy run.text.trim()))
+    .filter(text => not text.is_empty())
+}
+
+const cyan = Style { color: :cyan }
+const magenta = Style { color: :magenta, bold: true }
+const yellow = Style { color: :yellow, underline: true }
+const red = Style { color: :red, italic: true }
+
+test "a word is cyan while it can change, and has no color once its sentence has ended" {
+  expect drawn_in(cyan, "843 364 ") == ["The", "dog"]
+  expect drawn_in(each(cyan, yellow, red), "843\r 364 999.").is_empty()
+}
+
+test "a word is magenta for one key after it has changed" {
+  expect drawn_in(magenta, "4663 47").first_items(1) == ["Home"]
+  expect drawn_in(cyan, "4663 47").is_empty() and drawn_in(cyan, "4663 47 ") == ["Home", "is"]
+}
+
+test "a pinned word is yellow and underlined, even if it's a guess" {
+  expect drawn_in(yellow, "843\r 364 999\r 47") == ["The", "wyy"]
+  expect drawn_in(Style { ..yellow, reverse: true }, "4663{down}") == ["Gone", "gone"]
+  expect drawn_in(yellow, "843\r\r 47").is_empty()
+}
+
+test "a guess is red until it's spelled" {
+  expect drawn_in(red, "468 364 ") == ["Hot"]
+  expect drawn_in(red, "468 468*gnu\r 364").is_empty()
+}
+
+test "the word at the cursor is reversed, on the page and among its readings" {
+  expect drawn_in(Style { ..cyan, reverse: true }, "4663 364{left}") == ["Good"]
+  expect drawn_in(Style { reverse: true }, "4663 364{left}") == ["good"]
+}
+
+test "a rival's swapped word stands out, and Enter keeps the rival that's reversed" {
+  expect drawn_in(magenta, "843 228 ") == ["bat"]
+  browsing = "4663 \t" + down.repeat(each(0..3))
+  [selected] = drawn_in(Style { ..magenta, reverse: true }, browsing) else panic("one is selected")
+  expect screen_after(browsing + "\r").contains("★ {selected} ")
+}
+
 const some_keys = [
   "4663",
   "228",
