@@ -1,12 +1,17 @@
 // A Session runs the view with no terminal.
-import ./helpers { small_lexicon }
+import ./helpers { lexicon_of, small_lexicon }
+import ./lexicon { Lexicon }
 
 const down = "\x1b[B"
 const left = "\x1b[D"
 const home = "\x1b[H"
 
 fn frame_after(typed: Str, size: (Int, Int) = (80, 24)) -> tui.Frame {
-  var state = App.new(small_lexicon()), session = ui.Session.new(size)
+  frame_with(small_lexicon(), typed, size)
+}
+
+fn frame_with(known: Lexicon, typed: Str, size: (Int, Int)) -> tui.Frame {
+  var state = App.new(known), session = ui.Session.new(size)
   session.send_keys(typed, uses_alt: false)
   session.render((edit provider) => with ui.View = edit provider { show(edit state) })
 }
@@ -29,6 +34,16 @@ test "a letter does no more than press its key" {
 test "she goes back and pins a reading" {
   screen = screen_after("4663 47{left}{down}")
   expect screen.contains(each("│ Good is ", "Readings of 4663, pinned", "home  good  gone  hood"))
+}
+
+test "a long list of readings scrolls to the one that's showing" {
+  known = lexicon_of("good home gone hood hoof hone goof imme inne hond")
+  expect frame_with(known, "4663", (80, 24))
+    .text()
+    .contains("│  good  home  gone  hood  hoof  hone ")
+  expect frame_with(known, "4663" + down.repeat(9), (80, 24))
+    .text()
+    .contains("│ …  goof  imme  inne  hond ")
 }
 
 test "an ended sentence loses its keys, and says how to reopen it" {
@@ -130,12 +145,17 @@ test "a pinned word is yellow and underlined, even if it's a guess" {
 
 test "a guess is red until it's spelled" {
   expect drawn_in(red, "468 364 ") == ["Hot"]
+  expect drawn_in(red, "468 ") == ["Hot", "a guess (* spells it)"]
   expect drawn_in(red, "468 468*gnu\r 364").is_empty()
 }
 
 test "the word at the cursor is reversed, on the page and among its readings" {
   expect drawn_in(Style { ..cyan, reverse: true }, "4663 364{left}") == ["Good"]
   expect drawn_in(Style { reverse: true }, "4663 364{left}") == ["good"]
+}
+
+test "the letter that's being spelled is reversed" {
+  expect drawn_in(Style { bold: true, reverse: true }, "364* ") == ["o"]
 }
 
 test "a rival's swapped word stands out, and Enter keeps the rival that's reversed" {
