@@ -33,6 +33,7 @@ pub type App {
   pub readonly mode: Mode = :writing,
   pub readonly feedback: Feedback = Feedback {},
 }
+  // Every unfinished sentence shows its likeliest reading.
   claim shows_likeliest(@known, @pad)
 
   // The rivals under "This sentence" are never out of date.

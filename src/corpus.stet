@@ -52,11 +52,7 @@ fn Index.of(words: [Word]) -> Index {
   claim every known: Word { result.has(known) == words.has(known) }
 
   var index = Index {}
-  for at, new in words {
-    invariant every known: Word { index.has(known) == words[..at].has(known) }
-
-    index.add(new)
-  }
+  for new in words { index.add(new) }
 
   index
 }

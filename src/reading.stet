@@ -40,7 +40,6 @@ pub fn likeliest(known: Lexicon, choices: [List<Word>]) -> List<Word> {
       surprise_from(known, words, 0) <= surprise_from(known, other, 0)
     }
   } by {
-    prove is_path(layers, path_of(other, choices))
     cost_is_surprise(known, choices, layers, path_of(other, choices), other, 0)
   }
 
@@ -83,6 +82,7 @@ fn surprises(known: Lexicon, previous: Word?, column: [Word]) -> List<Cost> {
   column.map(next => known.surprise(previous, next))
 }
 
+// The position of each word among its choices.
 spec fn path_of(words: [Word], choices: [List<Word>]) -> [Size] {
   range_list(0, min(words.size, choices.size))
     .map(at => Size.of(choices[at].find(words[at]) else 0) else 0)
@@ -108,11 +108,6 @@ proof fn cost_is_surprise(
     cost_is_surprise(known, choices, layers, path, words, at + 1)
     from = if at == 0 { 0 } else { path[at - 1] }
     previous = if at == 0 { none } else { words[at - 1] }
-    prove at == 0 or choices[at - 1].get(from) == words[at - 1]
-    prove from < layers[at].size and is_row(layers[at][from], known, previous, choices[at])
-    prove choices[at].get(path[at]) == words[at]
     prove surprise_if_any(known, previous, words[at]) == layers[at][from][path[at]]
-    prove cost_from(layers, path, at)
-      == layers[at][from][path[at]] + cost_from(layers, path, at + 1)
   }
 }

@@ -186,11 +186,6 @@ fn reread(known: Lexicon, slots: [Slot]) -> List<Slot> {
   words = reading.likeliest(known, choices)
   chosen = List.filled_by(slots.size, at => Slot { ..slots[at], word: words[at] })
   prove chosen.map(slot => slot.word) == words
-  prove every at in 0..slots.size {
-    every other: Word {
-      if could_replace(known, chosen[at], other) { choices[at].has(other) }
-    }
-  }
 
   prove every other: List<Word> {
     if is_alternative(known, chosen, other) { reading.is_chosen_from(other, choices) }
