@@ -37,10 +37,19 @@ Your notes, your own words and your rivals are saved as you write, in notepad.js
 A word is cyan while it can still change, magenta when it just has, yellow and underlined when it's pinned, and red when it's only a guess.
 
 ## What's proved
-- Every word in a sentence, among its readings, being spelled, or in a new rival has exactly one letter for each of its keys, and that letter is on that key.
-- No command of the notepad changes or erases a pinned word, except to pin or unpin that very word. New rivals leave it alone too.
-- No command of the notepad changes an ended sentence, except to reopen it, and nor does learning a word. Ending a sentence keeps the words that were showing.
-- The search finds the cheapest of all paths through a sentence's table of costs. That the table has the text's odds, so that this is the likeliest reading around your pins, is only tested, against trying every reading.
-- Collecting or keeping a rival never removes a kept one, and letting one go removes no other.
+These hold after any key, while you're writing, spelling or looking at the rivals.
 
-Everything else is only tested: reading the text, finding all of a key sequence's words, which command each key gives, the cursor, the ranking of rivals, the screen, and saving and loading. Indexes and sums that aren't proved safe are checked as it runs.
+1. **Words match their keys.** Every word in a sentence, among its readings, being spelled or in one of its rivals has exactly one letter for each of its keys, and that letter is on that key. A collected or kept rival has the keys of the words that were meant, even if it came from the file. One of the eight keys always goes on the end of the word at the cursor or starts a new one, unless the sentence has ended.
+2. **Every unfinished sentence shows its likeliest reading.** No way of changing its unpinned words to known ones with the same keys has better odds. Every known word is offered for its keys, and an unpinned word is a guess only if there's none. That the known words and the odds of each pair are the text's is only tested.
+3. **A pinned word stays pinned, in its own place.** Only ↑, ↓ or Enter can change one, and only the one at the cursor. The sentence's rivals leave it alone too.
+4. **An ended sentence stays as it was,** unless you press Enter with the cursor in it. Ending a sentence freezes the very words that were showing.
+5. **A kept rival stays,** unless you press Backspace or Delete in the pane, with a rival that has its words selected.
+
+The rivals under "This sentence" are always those of the cursor's sentence as it is now. Starting again from your notes, with any text, keeps rules 1 and 2 and leaves the pins, ended sentences and kept rivals as they were read. Writing the file and reading it back are only tested.
+
+The proofs start once the terminal library has handed over a key, and stop at the state that the screen is drawn from. They're about calls that return, so they don't rule out a panic. Indexes and sums that aren't proved safe are checked as it runs.
+
+## What's only tested
+- **From a text to a reading.** Drawn texts are compared with a slow model that shares no code with the program: their words, the odds of their pairs, and the reading around any pins.
+- **That each key does its job.** Rules 3 to 5 only say what a key can't do. Drawn keys are pressed, with saving and loading in between, and each word's keys, the pins, the five rules and the page's colors are checked after every one. Where the cursor goes, and which reading or letter comes next, are tested by examples.
+- **The rest:** which guess is shown, which rivals are found and how they rank, the screen, and the file, including a kill and two copies that save at once.
