@@ -39,11 +39,13 @@ A word is cyan while it can still change, magenta when it just has, yellow and u
 ## What's proved
 These hold after any key, while you're writing, spelling or looking at the rivals.
 
-1. **Words match their keys.** Every word in a sentence, among its readings, being spelled or in one of its rivals has exactly one letter for each of its keys, and that letter is on that key. A collected or kept rival has the keys of the words that were meant, even if it came from the file. One of the eight keys always goes on the end of the word at the cursor or starts a new one, unless the sentence has ended.
+1. **Words match their keys.** Every word in a sentence, among its readings, being spelled or in one of its rivals has exactly one letter for each of its keys, and that letter is on that key. A collected or kept rival has the keys of the words that were meant, even if it came from the file.
 2. **Every unfinished sentence shows its likeliest reading.** No way of changing its unpinned words to known ones with the same keys has better odds. Every known word is offered for its keys, and an unpinned word is a guess only if there's none. That the known words and the odds of each pair are the text's is only tested.
 3. **A pinned word stays pinned, in its own place.** Only ↑, ↓ or Enter can change one, and only the one at the cursor. The sentence's rivals leave it alone too.
-4. **An ended sentence stays as it was,** unless you press Enter with the cursor in it. Ending a sentence freezes the very words that were showing.
+4. **An ended sentence stays as it was,** unless you press Enter with the cursor in it.
 5. **A kept rival stays,** unless you press Backspace or Delete in the pane, with a rival that has its words selected.
+
+In an unfinished sentence, the command to press a key always adds it to the word at the cursor or starts a new word, and the command to end it freezes the very words that were showing. Which key gives which command is only tested.
 
 The rivals under "This sentence" are always those of the cursor's sentence as it is now. Starting again from your notes, with any text, keeps rules 1 and 2 and leaves the pins, ended sentences and kept rivals as they were read. Writing the file and reading it back are only tested.
 
