@@ -91,3 +91,12 @@ test "notes that can't be saved are still printed" {
   Stdin.after(4s, escape)
   expect main() == 1 and Stdout.out.contains("Not saved") and Stdout.out.ends_with("My cat\n")
 }
+
+test "a rival that's let go and kept again is saved, though a save failed in between" {
+  expect run_typing("my cat.\t\r\t") == 0
+  Fs.failing_changes = [each(0..6)]
+  Stdin.after(1s, "\t\x7f")
+  Stdin.after(2500ms, "\r\t")
+  Stdin.after(5s, escape)
+  expect main() == 0 and Fs.files["notepad.json"].contains(`"kept":[{"words":["my","bat"]`)
+}

@@ -54,3 +54,14 @@ test "a save that failed is never taken for someone else's"
   file.save("four")
   expect io.read_text("notes") == "four"
 }
+
+test "she's told if her notes were replaced after she last wrote" with scenarios {
+  scenarios.run(program.main, autostart: false, () => {
+    running = start_command("", has_terminal: true)
+    press(running, "my cat", "My cat")
+    _ = tasks.sleep(2s)
+    scenarios.write_file("notepad.json", "shopping list")
+    running.type_text("\x1b")
+    expect running.wait_for_exit(5s) == 1 and read_file("notepad.json") == "shopping list"
+  })
+}
