@@ -2,6 +2,7 @@
 import sockets { FakeSignals }
 import system { FakeDisk, FakeEnv, FakeLog, FakeStdin, FakeStdout }
 import unix { FakeTerminal }
+import ./helpers
 
 with Env = FakeEnv.new(),
   Fs, Disk = FakeDisk.new(),
@@ -99,4 +100,35 @@ test "a rival that's let go and kept again is saved, though a save failed in bet
   Stdin.after(2500ms, "\r\t")
   Stdin.after(5s, escape)
   expect main() == 0 and Fs.files["notepad.json"].contains(`"kept":[{"words":["my","bat"]`)
+}
+
+// What happens before a save. She can erase what she types, and so have the same notes again.
+type Happening = nothing | press | erase | file_removed | file_replaced
+type ChangesBeforeFault = Int where 0 <= it <= 8
+
+test "once she has written, a save succeeds only with her notes in the file" (
+  saves: List<(Happening, ChangesBeforeFault?)>,
+) {
+  var state = load(helpers.small_lexicon(), "notes"), has_written = false, is_taken = false
+  for (happening, fault) in saves.first_items(30) {
+    Fs.failing_changes = []
+    match happening {
+      :nothing => {}
+      :press => state.app.obey(:press(:two))
+      :erase => state.app.obey(:backspace)
+      :file_removed => io.remove("notes")
+      :file_replaced => io.save("notes", "shopping list")
+    }
+
+    has_written = has_written or happening is :press
+    is_taken = happening is :file_replaced or (is_taken and happening is not :file_removed)
+    if fault is some(changes) { Fs.failing_changes = [changes] }
+    var is_saved = true
+    save(edit state) catch _ { is_saved = false }
+
+    if fault is none { expect is_saved == not (is_taken and has_written) }
+    if is_taken { expect io.read_text("notes") == "shopping list" }
+    if is_saved and has_written { expect io.read_text("notes") == saved.encode(state.app) }
+    if not has_written { expect io.exists("notes") == is_taken }
+  }
 }
