@@ -33,7 +33,7 @@ type Failure { message: LogLine }
 type State {
   app: App,
   file: NotesFile,
-  last_saved: Text,
+  as_loaded: Text?,                // the notes, until she first changes them
   may_have_changed: Bool = false,  // This saves encoding the notes while nobody is typing.
 }
 
@@ -51,7 +51,7 @@ fn learn(file: cli.File?) -> Corpus {
 fn load(take known: Lexicon, path: Path) -> State {
   file = NotesFile.open(path) catch e { fail Failure { message: "can't read the notes: {e}" } }
   notes = if file.contents is some(contents) { decode(known, contents) } else { App.new(known) }
-  State { last_saved: saved.encode(notes), app: notes, file }
+  State { as_loaded: saved.encode(notes), app: notes, file }
 }
 
 fn decode(take known: Lexicon, contents: [u8]) -> App {
@@ -66,9 +66,11 @@ fn decode(take known: Lexicon, contents: [u8]) -> App {
   }
 }
 
+// Once she has written anything, only the file can say whether it holds her notes.
 fn save(edit state: State) {
   notes = saved.encode(state.app)
-  if notes != state.last_saved {
+  if state.as_loaded != notes {
+    state.as_loaded = none
     state.file.save(notes) catch e {
       fail Failure {
         message: match e {
@@ -79,7 +81,6 @@ fn save(edit state: State) {
     }
   }
 
-  state.last_saved = notes
   state.may_have_changed = false
 }
 
