@@ -2,7 +2,9 @@
 import system { FakeDisk }
 import tasks
 import extra/tui
-import server/scenarios { HostProcess, becomes_true, read_file, start_command }
+import server/scenarios {
+  HostProcess, becomes_true, read_file, remove_file, start_command, write_file,
+}
 import ./main as program
 
 fn screen(running: HostProcess) -> Text {
@@ -60,8 +62,32 @@ test "she's told if her notes were replaced after she last wrote" with scenarios
     running = start_command("", has_terminal: true)
     press(running, "my cat", "My cat")
     _ = tasks.sleep(2s)
-    scenarios.write_file("notepad.json", "shopping list")
+    write_file("notepad.json", "shopping list")
     running.type_text("\x1b")
     expect running.wait_for_exit(5s) == 1 and read_file("notepad.json") == "shopping list"
+  })
+}
+
+fn start_with_warning() -> HostProcess {
+  running = start_command("", has_terminal: true)
+  press(running, "my", "My")
+  write_file("notepad.json", "shopping list")
+  press(running, " cat", "Not saved")
+  running
+}
+
+test "a key doesn't hide the warning that the notes aren't saved" with scenarios {
+  scenarios.run(program.main, autostart: false, () => {
+    running = start_with_warning()
+    press(running, " is", "My cat is")
+    expect screen(running).contains("Not saved")
+  })
+}
+
+test "the warning goes when the notes are saved" with scenarios {
+  scenarios.run(program.main, autostart: false, () => {
+    running = start_with_warning()
+    remove_file("notepad.json")
+    expect becomes_true(5s, () => not screen(running).contains("Not saved"))
   })
 }
