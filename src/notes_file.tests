@@ -91,3 +91,43 @@ test "the warning goes when the notes are saved" with scenarios {
     expect becomes_true(5s, () => not screen(running).contains("Not saved"))
   })
 }
+
+type Step = press(Keystroke) | wait | file_replaced | file_removed
+
+table Keystroke | sent: Str {
+  letter        | "2"
+  full_stop     | "."
+  spell         | "*"
+  enter         | "\r"
+  tab           | "\t"
+  backspace     | "\x7f"
+}
+
+test "in any mode, the warning shows just while saving fails" (steps: List<Step>) with scenarios {
+  scenarios.run(program.main, autostart: false, () => {
+    running = start_with_warning()
+    var is_taken = true, should_warn: Bool? = true  // It's none until a save has had time.
+    for step in steps.first_items(12) {
+      match step {
+        :press(key) => running.type_text(key.sent)
+        :wait => {
+          running.type_text("0")
+          _ = tasks.sleep(1500ms)
+          should_warn = is_taken
+        }
+        :file_replaced => {
+          write_file("notepad.json", "shopping list")
+          is_taken = true
+        }
+        :file_removed => {
+          remove_file("notepad.json")
+          is_taken = false
+        }
+      }
+
+      _ = tasks.sleep(50ms)
+      if should_warn != is_taken { should_warn = none }
+      if should_warn is some(warns) { expect screen(running).contains("Not saved") == warns }
+    }
+  })
+}
