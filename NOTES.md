@@ -27,3 +27,4 @@
 - When the notes are loaded, unfinished sentences are read again, with whichever text was given.
 - A file that doesn't hold notes is refused and left alone, and so is one with a rival that doesn't have the keys of the words that were meant.
 - Until she changes her notes, the file isn't touched. From then on, quitting gives exit code 0 only if the file holds them. If another program removes it, it's written again. If another program changes it, it isn't overwritten: she's warned at her next key or when she quits, the notes are printed, and the exit code is 1.
+- A save that fails is tried again each second, and a warning stays on the last row until one works.

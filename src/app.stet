@@ -197,6 +197,4 @@ pub fn App.let_go_of_selected(edit self) {
   @browse(0)
 }
 
-pub fn App.warn(edit self, warning: Str) { @feedback.notice = warning }
-
 fn App.refuse(edit self, refusal: Refusal) { @feedback = Feedback { notice: explain(refusal) } }

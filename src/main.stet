@@ -35,6 +35,7 @@ type State {
   file: NotesFile,
   as_loaded: Text?,                // the notes, until she first changes them
   may_have_changed: Bool = false,  // This saves encoding the notes while nobody is typing.
+  warning: Text? = none,           // why the last save failed
 }
 
 fn learn(file: cli.File?) -> Corpus {
@@ -92,7 +93,8 @@ fn autosave(edit state: State) {
   })
 
   if state.may_have_changed and ui.every("save", save_interval) {
-    save(edit state) catch e { state.app.warn("Not saved: {e.message}") }
+    state.warning = none
+    save(edit state) catch e { state.warning = "Not saved: {e.message}" }
   }
 }
 
@@ -104,6 +106,7 @@ fn run_on_screen(edit state: State) -> ui.Ending {
     ui.run(edit state, options, (edit draft, edit provider) => with ui.View = edit provider {
       autosave(edit draft)
       view.show(edit draft.app)
+      if draft.warning is some(warning) { view.warn(warning) }
     })
   }) catch e {
     fail Failure { message: "can't use the terminal: {e}" }

@@ -74,10 +74,14 @@ fn spelling_box(draft: Spelling) {
   })
 }
 
+pub fn warn(message: Str) {
+  ui.label(" {message}", style: Style { color: :yellow, bold: true })
+}
+
 fn status_line(state: App) {
   feedback = state.feedback
   if not feedback.notice.is_empty() {
-    ui.label(" {feedback.notice}", style: Style { color: :yellow, bold: true })
+    warn(feedback.notice)
   } else if state.selected_rival() is some(rival) {
     ui.label(" Instead of: {sentence.written(rival.meant, rival.mark).join(" ")}")
   } else if state.pad.sentences.size == 1 and state.pad.current().slots.is_empty() {
