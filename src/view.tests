@@ -80,6 +80,12 @@ test "a word can be spelled by its letters, though only by those of its keys" {
   expect screen_after("cant*" + each("x", "9")).contains("typed on 2, so it's one of abc")
 }
 
+test "a word that's typed over one with an apostrophe comes out as it was typed" {
+  known = lexicon_of("Don't.")
+  expect frame_with(known, "3668*foot\r", (80, 24)).text().contains("│ Foot ")
+  expect frame_with(known, "3668*don't\r", (80, 24)).text().contains("│ Don't ")
+}
+
 test "Esc leaves the word as it was" {
   expect screen_after("364*fog\x1b 364") == screen_after("364 364")
 }
