@@ -274,3 +274,26 @@ test "a letter that has been passed can be spelled again" {
   expect after_keys("364*", [:right, :right, each(:left, :backspace), :down, :enter]).pad.text()
     == "Dmg"
 }
+
+// Returns a word for these keys, with apostrophes between some of its letters.
+fn draw_word(edit rng: Rng, keys: [keypad.Key]) -> Text {
+  var text = ""
+  for at, key in keys {
+    if at > 0 and rng.below(3) == 0 { text.add("'") }
+    text.add("{Char(key.letters[rng.below(key.letters.size)])}")
+  }
+
+  text
+}
+
+test "whatever was showing, the word that she types out is pinned and learned" (seed: u64) {
+  var rng = random.new(seed)
+  keys = List.filled_by(1 + rng.below(6), _ => keypad.Key.all[rng.below(8)])
+  (showing, meant) = (draw_word(edit rng, keys), draw_word(edit rng, keys))
+  var state = App.new(lexicon_of(showing))
+  for char in "{keypad.digits(keys)}*{meant}".chars { respond(edit state, :char(char)) }
+  respond(edit state, :enter)
+  expect lines_of(state)[0].words
+    == [Typed { digits: digits_of(meant), text: meant, is_pinned: true }]
+  expect state.known.spelled.keys().map(each => plain(each)) == [meant]
+}
