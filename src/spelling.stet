@@ -26,9 +26,12 @@ pub fn Spelling.turn(edit self, step: Int) {
   @set(Letter(letters[(position + step).floor_mod(letters.size)]))
 }
 
-// Chooses a letter outright, and goes on to the next.
+// Chooses a letter outright, and goes on to the next. If she wants an apostrophe in between, she'll
+// type that too.
 pub fn Spelling.choose(edit self, letter: Letter) {
   @set(letter)
+  next = @at + 1
+  @word.apostrophes.retain(other => other != next)
   @move(1)
 }
 
