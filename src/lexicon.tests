@@ -57,3 +57,12 @@ test "any text gives the model's words and odds" (pieces: List<Piece>, spelled: 
     }
   }
 }
+
+test "a text teaches the same in single quotation marks as in double ones" {
+  (open, close) = each(("'", "'"), ("‘", "’"))
+  single = lexicon_of("{open}Go on,{close} he said. {open}Go on.{close} Home we went.")
+  double = lexicon_of("“Go on,” he said. “Go on.” Home we went.")
+  expect single.surprise(none, word_for("home")) == double.surprise(none, word_for("home"))
+  expect single.surprise(word_for("on"), word_for("he"))
+    == double.surprise(word_for("on"), word_for("he"))
+}

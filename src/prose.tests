@@ -22,6 +22,10 @@ test "what can't be typed separates its neighbors" {
   expect tokens("room 101 is; дом r2d2 well-fed") == "room / is / / / well fed"
 }
 
+test "a number separates its neighbors, however it's written" {
+  expect tokens("add {each("2", "½", "٤", "Ⅳ")} cups") == "add / cups"
+}
+
 test "any text gives only words that have letters" (text: Text) {
   each_token(text, token => {
     if token is :word(found) { expect not found.letters.is_empty() }
