@@ -1,8 +1,8 @@
 // A slow model of the odds, on plain strings. It shares no code with the program, and mustn't.
 import random { Rng }
 
-// A piece of a text, and what it counts as: a word, "." for the end of a sentence, or ";" for
-// something that parts a pair. Most of the words share their keys with another.
+// A piece of a text, and what it counts as: a word, "." for the end of a sentence, ";" for
+// something that parts a pair, or "" for nothing. Most of the words share their keys with another.
 pub table Piece | written: Str | counts_as: Str {
   good          | "good"       | "good"
   loud_good     | "GOOD,"      | "good"
@@ -19,6 +19,8 @@ pub table Piece | written: Str | counts_as: Str {
   blank_line    | "\n\n"       | "."
   semicolon     | ";"          | ";"
   number        | "42"         | ";"
+  half          | "½"          | ";"
+  closing_quote | "’"          | ""
 }
 
 pub fn draw_pieces(edit rng: Rng) -> List<Piece> {
@@ -46,6 +48,7 @@ pub type Odds {
 pub fn Odds.of(pieces: [Piece]) -> Odds {
   var pairs = List<(Text, Text)>(), previous = "."
   for piece in pieces {
+    if piece.counts_as.is_empty() { continue }
     if piece.counts_as is not "." | ";" { pairs.push((previous, piece.counts_as)) }
     previous = piece.counts_as
   }

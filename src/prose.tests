@@ -1,3 +1,5 @@
+import unicode
+
 fn tokens(text: Str) -> Text {
   var shown = List<Text>()
   each_token(text, token => shown.push(match token {
@@ -24,6 +26,15 @@ test "what can't be typed separates its neighbors" {
 
 test "a number separates its neighbors, however it's written" {
   expect tokens("add {each("2", "½", "٤", "Ⅳ")} cups") == "add / cups"
+}
+
+test "only a letter, a number or one of eight marks comes between two words" {
+  for code in 0..0x20000 {
+    char = Char.of(u32(code)) else continue
+    is_word_or_number = unicode.category(char).label[0] is 'L' | 'N'
+    parts_them = is_word_or_number or ".!?…;:()".chars.has(char)
+    expect (char, tokens("go {char} home") != "go home") == (char, parts_them)
+  }
 }
 
 test "any text gives only words that have letters" (text: Text) {
