@@ -16,7 +16,7 @@ pub fn each_token(text: Str, visit: fn(Token)) {
     } else {
       end_run(edit run, visit)
       if char is '.' | '!' | '?' | '…' or (char == '\n' and is_line_blank) { visit(:sentence_end) }
-      if char is ';' | ':' | '(' | ')' { visit(:interruption) }
+      if char is ';' | ':' | '(' | ')' or is_number(char) { visit(:interruption) }
     }
 
     is_line_blank = char == '\n' or (is_line_blank and char.is_space())
@@ -29,13 +29,20 @@ fn is_in_word(char: Char) -> Bool {
   char is '\'' | '’' or unicode.is_letter(char) or char.is_digit() or is_accent(char)
 }
 
+fn is_number(char: Char) -> Bool {
+  unicode.category(char) is :decimal_number | :letter_number | :other_number
+}
+
 fn is_accent(char: Char) -> Bool { unicode.category(char) is :nonspacing_mark }
 
 // A run that can't be typed, such as a number or a word in another alphabet, is an interruption.
+// One with no letter or digit, such as a closing quotation mark, is nothing.
 fn end_run(edit run: Text, visit: fn(Token)) {
-  if run.is_empty() { return }
-  if not run.is_ascii() { run = without_accents(run) }
-  visit(if Word.parse(run) is some(found) { :word(found) } else { :interruption })
+  if run.chars.any(char => unicode.is_letter(char) or char.is_digit()) {
+    if not run.is_ascii() { run = without_accents(run) }
+    visit(if Word.parse(run) is some(found) { :word(found) } else { :interruption })
+  }
+
   run.clear()
 }
 
