@@ -30,6 +30,13 @@ test "a sentence with one reading has no rivals" {
     .is_empty()
 }
 
+test "an ended sentence keeps its own word in a rival, where the text has none for its keys" {
+  var ended = sentence_for(small_lexicon(), "the cat")
+  ended.end(:period)
+  expect texts(lexicon_of("Bat cat."), ended) == ["The bat."]
+  expect texts(lexicon_of("Cats eat fish."), ended).is_empty()
+}
+
 type Typed = good | book | cat | go | the | zzz
 type ShortSentence = List<Typed> where it.size <= 8
 
