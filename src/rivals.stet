@@ -62,9 +62,16 @@ pub spec fn is_rival_to(rival: Rival, original: Sentence) -> Bool {
     and rival.mark == original.mark
 }
 
+// Each word is the one that was meant, or else a known one.
+spec fn adds_no_guess(known: Lexicon, words: [Word], slots: [Slot]) -> Bool {
+  words.size == slots.size
+    and every at, slot in slots { words[at] == slot.word or known.knows(words[at]) }
+}
+
 // Returns a few rivals, funniest first.
 pub fn funniest(known: Lexicon, original: Sentence) -> List<Rival> {
   claim every rival in result { is_rival_to(rival, original) }
+  claim every rival in result { adds_no_guess(known, rival.words, original.slots) }
 
   meant = original.words()
   swaps = promising_swaps(known, original.slots, meant)
@@ -109,7 +116,7 @@ fn combined(swaps: [Swap]) -> List<Swap> {
 }
 
 fn read_with(known: Lexicon, slots: [Slot], swaps: [Swap]) -> List<Word> {
-  claim is_reading_of(result, slots)
+  claim is_reading_of(result, slots) and adds_no_guess(known, result, slots)
 
   reading.likeliest(known, List.filled_by(slots.size, at => {
     narrowed(slots[at].choices(known), swaps.first_where(swap => swap.at == at)?.word)
