@@ -22,7 +22,7 @@
 - A key that's pressed on a pinned word starts the next word. In the gap after a word, pinning and spelling apply to that word.
 - The first word of a sentence and "I" get capitals. There are no commas, and a paste is ignored.
 - Several sentences can be open at once. Ending any of them moves the cursor to the end of the notes.
-- The pane shows up to three rivals to the cursor's sentence. Ending a sentence collects its best one, and the ten funniest of those stay. Rivals with the same words count as one.
+- The pane shows up to three rivals to the cursor's sentence. Ending a sentence collects its best one, and the ten funniest of those stay. Rivals with the same words count as one. A rival only swaps in known words, and never a guess.
 - Collected and kept rivals don't follow later changes to their sentences.
 - When the notes are loaded, unfinished sentences are read again, with whichever text was given.
 - A file that doesn't hold notes is refused and left alone, and so is one with a rival that doesn't have the keys of the words that were meant.

@@ -90,11 +90,18 @@ pub fn funniest(known: Lexicon, original: Sentence) -> List<Rival> {
   found
 }
 
+// Returns the words that a rival may put here. An ended sentence can have a word that this text
+// lacks, and a guess would be no rival to that.
+fn stand_ins(known: Lexicon, slot: Slot) -> List<Word> {
+  choices = slot.choices(known)
+  if known.knows(choices[0]) { choices } else { [slot.word] }
+}
+
 // Returns each way to change one word, best first.
 fn promising_swaps(known: Lexicon, slots: [Slot], meant: [Word]) -> List<Swap> {
   var swaps = List<Swap>()
   for at, slot in slots {
-    for choice in slot.choices(known) {
+    for choice in stand_ins(known, slot) {
       if choice != slot.word {
         swaps.push(Swap { at, word: choice, wit: wit(known, meant, at, choice) })
       }
@@ -119,7 +126,7 @@ fn read_with(known: Lexicon, slots: [Slot], swaps: [Swap]) -> List<Word> {
   claim is_reading_of(result, slots) and adds_no_guess(known, result, slots)
 
   reading.likeliest(known, List.filled_by(slots.size, at => {
-    narrowed(slots[at].choices(known), swaps.first_where(swap => swap.at == at)?.word)
+    narrowed(stand_ins(known, slots[at]), swaps.first_where(swap => swap.at == at)?.word)
   }))
 }
 
