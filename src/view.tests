@@ -46,6 +46,11 @@ test "a long list of readings scrolls to the one that's showing" {
     .contains("│ …  goof  imme  inne  hond ")
 }
 
+test "a narrow window still shows the reading and the letter that she's choosing" {
+  expect frame_after("4663" + down.repeat(2), (40, 24)).text().contains(" hood ")
+  expect frame_after("222222229*" + " ".repeat(8), (40, 24)).text().contains(" y ")
+}
+
 test "an ended sentence loses its keys, and says how to reopen it" {
   expect not screen_after("4663 47?").contains("4663")
   expect screen_after("4663 47?{left}2").contains(each("Home is?", "Enter reopens it"))
