@@ -126,9 +126,10 @@ test "the pane scrolls to the selection" {
 test "an empty pane can't be entered" { expect screen_after("\t").contains("no rivals") }
 
 // Returns what's drawn in just this style, from the top of the screen.
-fn drawn_in(style: Style, typed: Str) -> List<Text> {
-  frame_after(typed)
-    .runs()
+fn drawn_in(style: Style, typed: Str) -> List<Text> { texts_in(style, frame_after(typed)) }
+
+fn texts_in(style: Style, frame: tui.Frame) -> List<Text> {
+  frame.runs()
     .flat_map(row => row.filter(run => run.style == style).map(run => copy run.text.trim()))
     .filter(text => not text.is_empty())
 }
@@ -167,6 +168,44 @@ test "the word at the cursor is reversed, on the page and among its readings" {
 
 test "the letter that's being spelled is reversed" {
   expect drawn_in(Style { bold: true, reverse: true }, "364* ") == ["o"]
+}
+
+type Columns = Int where 30 <= it <= 120
+type LetterCount = Int where 1 <= it <= 40
+
+test "at any width, the letter that's being spelled is in sight" (
+  columns: Columns,
+  passed: LetterCount,
+  has_apostrophes: Bool,
+) {
+  var state = App.new(lexicon_of(""))
+  for key in helpers.keys_for("2".repeat(passed) + "9222") { state.obey(:press(key)) }
+  state.start_spelling()
+  state.spell(
+    (edit draft) => for _ in 0..passed {
+      draft.move(1)
+      if has_apostrophes { draft.toggle_apostrophe() }
+    }
+  )
+
+  var session = ui.Session.new((columns, 24))
+  frame = session.render((edit provider) => with ui.View = edit provider { show(edit state) })
+  expect texts_in(Style { bold: true, reverse: true }, frame) == ["y"]
+}
+
+type ReadingSize = Int where 2 <= it <= 10
+type ReadingSteps = Int where 1 <= it <= 8
+
+test "at any width, the reading that's showing is in sight" (
+  columns: Columns,
+  size: ReadingSize,
+  steps: ReadingSteps,
+) {
+  words =
+    ["aa", "ab", "ac", "ba", "bb", "bc", "ca", "cb", "cc"].map(end => end.pad_start(size, 'a'))
+  typed = "2".repeat(size) + " " + down.repeat(steps)
+  frame = frame_with(lexicon_of(words.join(" ")), typed, (columns, 24))
+  expect texts_in(Style { ..yellow, reverse: true }, frame) == [words[steps]]
 }
 
 test "a rival's swapped word stands out, and Enter keeps the rival that's reversed" {
