@@ -38,7 +38,7 @@ fn readings(state: App) {
   offers = state.known.offers(slot.keys)
   var runs = List<Run>()
 
-  // A long list starts near the word that's showing, so that it stays in sight.
+  // A long list starts near the word that's showing, so that the next ones are in sight too.
   first = max((offers.find(slot.word) else 0) - 3, 0)
   if first > 0 { runs.push(Run { text: "… ", style: muted_style }) }
   for offer in offers[first..] {
@@ -54,7 +54,7 @@ fn readings(state: App) {
   }
 
   title = "Readings of {keypad.digits(slot.keys)}" + if slot.is_pinned { ", pinned" } else { "" }
-  ui.panel(title, padding: (1, 0), () => ui.styled_text(runs, wraps: false))
+  ui.panel(title, padding: (1, 0), () => choice_row(runs))
 }
 
 fn spelling_box(draft: Spelling) {
@@ -68,9 +68,16 @@ fn spelling_box(draft: Spelling) {
   }
 
   title = "Spelling {keypad.digits(draft.keys)}"
-  ui.panel(title, padding: (1, 0), border_style: Style { color: :yellow }, () => {
-    // A long word scrolls, so that the letter that's being chosen stays in sight.
-    ui.styled_text(runs, wraps: false, first_column: 3 * max(draft.at - 8, 0))
+  ui.panel(title, padding: (1, 0), border_style: Style { color: :yellow }, () => choice_row(runs))
+}
+
+// Draws a row that scrolls sideways, as far as it must to show the run that's reversed. The last
+// column is left for an ellipsis.
+fn choice_row(runs: [Run]) {
+  chosen = runs.find_where(run => run.style.reverse) else 0
+  end = runs.first_items(chosen + 1).sum(run => run.text.char_count())
+  ui.with_size(height: :fixed(1), (columns, _) => {
+    ui.styled_text(runs, wraps: false, first_column: max(end + 1 - columns, 0))
   })
 }
 
