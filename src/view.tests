@@ -57,6 +57,11 @@ test "an ended sentence loses its keys, and says how to reopen it" {
   expect screen_after("4663 47?{left}\r").contains("│ 4663 47 ")
 }
 
+test "Backspace works in every mode on a terminal that sends it as Ctrl-H" {
+  typed = each("2287", "364* ", "843 228\t\r")
+  expect frame_after(typed + "\x08").runs() == frame_after(typed + "\x7f").runs()
+}
+
 test "a word that isn't known is marked as a guess" {
   expect screen_after("999").contains("a guess")
 }
