@@ -25,7 +25,7 @@ Your notes, your own words and your rivals are saved as you write, in notepad.js
 | `2` to `9` | abc, def, ghi, jkl, mno, pqrs, tuv and wxyz. Typing a letter just presses the key that it's on |
 | Space or `0` | Starts the next word |
 | `.` or `1`, `!`, `?` | Ends the sentence, which freezes it |
-| Backspace | Takes back a key |
+| Backspace or Ctrl-H | Takes back a key |
 | ← →, Page Up, Page Down | Goes back and forth by words, or by sentences |
 | Home, End | Goes to the start of the sentence, or the end of the notes |
 | ↑ ↓ | Pins another reading of the word |

@@ -22,11 +22,16 @@ table command_for(key: tui.Key) -> Command? {
   else                     => none
 }
 
-// Keys with Ctrl are left to the library, which quits at Ctrl-C and suspends at Ctrl-Z.
+// Keys with Ctrl, apart from Ctrl-H, are left to the library, which quits at Ctrl-C and suspends at
+// Ctrl-Z.
 pub fn listen(edit state: App) {
   ui.intercept_keys(event => {
-    :key(key, :plain) = event else return false
-    respond(edit state, key)
+    match event {
+      :key(key, :plain) => respond(edit state, key)
+      :key(:char('h'), :ctrl) => respond(edit state, :backspace)  // as some terminals send it
+      else => return false
+    }
+
     true
   })
 }
