@@ -3,7 +3,7 @@ import ./album { Album }
 import ./keypad { Key }
 import ./lexicon { Lexicon }
 import ./notepad { Command, Notepad }
-import ./promises { keeps_ended, keeps_pins, keeps_rivals, shows_likeliest }
+import ./promises { keeps_ended, keeps_keys, keeps_open, keeps_pins, keeps_rivals, shows_likeliest }
 import ./rivals { Rival }
 import ./sentence { Refusal, Slot }
 import ./spelling { NotOnKey, Spelling }
@@ -42,6 +42,10 @@ pub type App {
 
   // These cover any method that's added later too. The ones that are let off have narrower claims.
   claim every method except [obey, toggle] { keeps_ended(old @pad, @pad, may_reopen: false) }
+  claim every method except [obey] {
+    keeps_keys(old @pad, @pad, may_type: false) and keeps_open(old @pad, @pad, may_end: false)
+  }
+
   claim every method except [obey, toggle, pin_another, finish_spelling] { @pad == old @pad }
   claim every method except [keep_selected, let_go_of_selected] { @album.kept == old @album.kept }
 
@@ -59,6 +63,8 @@ pub fn App.restore(take known: Lexicon, take pad: Notepad, take book: Album) -> 
   claim result.album == book
   claim keeps_ended(old pad, result.pad, may_reopen: false)
   claim keeps_pins(old pad, result.pad, may_repin: false)
+  claim keeps_keys(old pad, result.pad, may_type: false)
+  claim keeps_open(old pad, result.pad, may_end: false)
 
   pad.reread(known)
   App { rivals: rivals.funniest(known, pad.current()), known, pad, album: book }
@@ -67,6 +73,8 @@ pub fn App.restore(take known: Lexicon, take pad: Notepad, take book: Album) -> 
 pub fn App.obey(edit self, command: Command) {
   claim keeps_ended(old @pad, @pad, may_reopen: command is :reopen)
   claim keeps_pins(old @pad, @pad, may_repin: command is :pin(_) | :unpin)
+  claim keeps_keys(old @pad, @pad, may_type: command is :press(_) | :backspace)
+  claim keeps_open(old @pad, @pad, may_end: command is :end(_))
 
   // Ending freezes the very words that were showing.
   spec was = (old @pad).current()

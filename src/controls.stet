@@ -4,7 +4,7 @@ import extra/tui
 import ./app { App }
 import ./keypad
 import ./notepad { Command }
-import ./promises { keeps_ended, keeps_pins, keeps_rivals }
+import ./promises { keeps_ended, keeps_keys, keeps_open, keeps_pins, keeps_rivals }
 import ./spelling { NotOnKey, Spelling }
 
 table command_for(key: tui.Key) -> Command? {
@@ -52,6 +52,20 @@ fn respond(edit state: App, key: tui.Key) {
       :spelling(_) => key is :enter
       :browsing(_) => false
     },
+  )
+
+  // Only one of the eight keys or Backspace changes a word's keys, and only at the cursor.
+  claim keeps_keys(
+    was.pad,
+    state.pad,
+    may_type: was.mode is :writing and key is :backspace | :char('2'..='9' | 'a'..='z' | 'A'..='Z'),
+  )
+
+  // Only a mark ends a sentence, and only the one that has the cursor.
+  claim keeps_open(
+    was.pad,
+    state.pad,
+    may_end: was.mode is :writing and key is :char('.' | '1' | '!' | '?'),
   )
 
   // Only Backspace or Delete loses a kept rival, and only the one that's selected in the pane.

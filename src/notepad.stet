@@ -77,6 +77,8 @@ pub fn Notepad.obey(edit self, known: Lexicon, command: Command) {
 
   claim promises.keeps_ended(old self, self, may_reopen: command is :reopen)
   claim promises.keeps_pins(old self, self, may_repin: command is :pin(_) | :unpin)
+  claim promises.keeps_keys(old self, self, may_type: command is :press(_) | :backspace)
+  claim promises.keeps_open(old self, self, may_end: command is :end(_))
   claim if promises.shows_likeliest(known, old self) { promises.shows_likeliest(known, self) }
   claim if fails { self == old self }
 
@@ -131,7 +133,8 @@ pub fn Notepad.reread(edit self, known: Lexicon) {
 
 spec fn is_reread(before: Sentence, after: Sentence) -> Bool {
   if before.mark is not none { return after == before }
-  after.slots.size == before.slots.size
+  after.mark is none
+    and after.slots.size == before.slots.size
     and every at in 0..before.slots.size { sentence.is_kept(before.slots[at], after.slots[at]) }
 }
 

@@ -45,6 +45,42 @@ spec fn keeps_pins_around(cursor: Spot, before: [Slot], after: [Slot], may_repin
   }
 }
 
+// Each word still has the keys that were pressed for it, and no word has come or gone. `may_type`
+// lets off the one at the cursor.
+pub spec fn keeps_keys(before: Notepad, after: Notepad, may_type: Bool) -> Bool {
+  after.sentences.size >= before.sentences.size and every line, was in before.sentences {
+    if may_type and line == before.line {
+      keeps_keys_around(before.spot, was.slots, after.sentences[line].slots)
+    } else {
+      keeps_keys_in_place(was.slots, after.sentences[line].slots)
+    }
+  }
+}
+
+spec fn keeps_keys_in_place(before: [Slot], after: [Slot]) -> Bool {
+  after.size == before.size and every at, slot in before { after[at].keys == slot.keys }
+}
+
+spec fn keeps_keys_around(cursor: Spot, before: [Slot], after: [Slot]) -> Bool {
+  shift = after.size - before.size
+  (first_free, first_moved) = match cursor {
+    :on(at) => (Int(at), at + 1)
+    :before(at) => (Int(at), Int(at))
+  }
+
+  -1 <= shift <= 1 and every at, slot in before {
+    first_free <= at < first_moved
+      or after.get(if at < first_free { at } else { at + shift })?.keys == slot.keys
+  }
+}
+
+// Each unfinished sentence still is. `may_end` lets off the one with the cursor.
+pub spec fn keeps_open(before: Notepad, after: Notepad, may_end: Bool) -> Bool {
+  after.sentences.size >= before.sentences.size and every line, was in before.sentences {
+    was.mark is not none or (may_end and line == before.line) or after.sentences[line].mark is none
+  }
+}
+
 // Each kept rival is still kept, unless it has the words of the one that she let go.
 pub spec fn keeps_rivals(before: Album, after: Album, let_go: Rival?) -> Bool {
   every rival in before.kept {
