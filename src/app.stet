@@ -48,6 +48,7 @@ pub type App {
 
   claim every method except [obey, toggle, pin_another, finish_spelling] { @pad == old @pad }
   claim every method except [keep_selected, let_go_of_selected] { @album.kept == old @album.kept }
+  claim every method except [finish_spelling] { @known == old @known }
 
 table explain(refusal: Refusal) -> Str {
   :ended      => "This sentence has ended. Enter reopens it."
@@ -137,6 +138,10 @@ pub fn App.toggle(edit self) {
 }
 
 pub fn App.start_spelling(edit self) {
+  claim if @pad.current().mark is none and @pad.focused_slot() is some(slot) {
+    @mode is :spelling(draft) and draft.keys == slot.keys
+  }
+
   if @pad.current().mark is not none { return @refuse(:ended) }
   slot = @pad.focused_slot() else return @refuse(:no_word)
   @mode = :spelling(Spelling.new(slot))
@@ -160,6 +165,12 @@ pub fn App.resume_writing(edit self) {
 // Pins the word that was spelled, and offers it from now on.
 pub fn App.finish_spelling(edit self) {
   claim keeps_pins(old @pad, @pad, may_repin: true)
+
+  // The word is learned, and none is forgotten.
+  claim if (old @mode) is :spelling(spelled) { @known.knows(spelled.word) }
+  claim every each: Word {
+    if (old @known).knows(each) { @known.knows(each) }
+  }
 
   :spelling(draft) = replace(edit @mode, :writing) else return
   before = @pad.current().slots

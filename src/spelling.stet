@@ -9,6 +9,7 @@ pub type Spelling {
   pub readonly at: Size,  // the letter that's being chosen
 }
   claim @at < @keys.size and matches(@word, @keys)
+  claim every method { @keys == old @keys }
 
 pub data NotOnKey { key: Key }
 
