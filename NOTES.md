@@ -3,8 +3,10 @@
 ## Open questions about the spec
 - **Which eight keys?** We took a phone's: 2 is abc, and so on to 9, which is wxyz. A letter on a full keyboard presses the key that it's on, and the notepad isn't told which letter it was.
 - **Does "don't" match the keys for d, o, n and t "exactly"?** We say yes. An apostrophe has no key, so a word brings its own.
-- **May she change a word that she has pinned?** Only by pinning another reading of it, or by unpinning it first. Nothing else changes or erases it.
-- **What makes a rival funny?** We took it to be a long or rare word in the wrong place, in a sentence that still reads smoothly.
+- **May she change a word that she has pinned?** Only by pinning another reading of it, by spelling it, or by unpinning it first. Nothing else changes or erases it. The spec says "never", so ↑, ↓ and `*` could instead refuse until it's unpinned. As it is, ↓ on a pinned word that the text lacks replaces it, even with a guess, and only spelling brings it back.
+- **What makes a rival funny?** We took it to be a long word in the wrong place, in a sentence that still reads smoothly.
+- **Should she be able to forget a word that she spelled?** She can't, short of editing the file, so a slip is offered first for good. Unpinning it could forget it.
+- **Which words can the keys type?** Those of a to z, with any accents. A word with ß, æ or ø is passed over, and a soft hyphen splits a word in two. Those could be read as ss, ae, o and nothing.
 
 ## Rules that must always hold
 1. Every word that I'm offered, in my sentence, among its choices or in a rival, matches exactly the keys that I pressed for it.

@@ -39,19 +39,19 @@ A word is cyan while it can still change, magenta when it just has, yellow and u
 ## What's proved
 These hold after any key, while you're writing, spelling or looking at the rivals.
 
-1. **Words match their keys.** Every word in a sentence, among its readings, being spelled or in one of its rivals has exactly one letter for each of its keys, and that letter is on that key. A collected or kept rival has the keys of the words that were meant, even if it came from the file.
-2. **Every unfinished sentence shows its likeliest reading.** No way of changing its unpinned words to known ones with the same keys has better odds. Every known word is offered for its keys, and an unpinned word is a guess only if there's none. That the known words and the odds of each pair are the text's is only tested.
+1. **Words match their keys.** Every word in a sentence, among its readings, being spelled or in one of its rivals has exactly one letter for each of its keys, and that letter is on that key. A collected or kept rival has the keys of the words that were meant, even if it came from the file. Only one of the eight keys or Backspace changes a word's keys, and only at the cursor.
+2. **Every unfinished sentence shows its likeliest reading.** No way of changing its unpinned words to known ones with the same keys has better odds. Every known word is offered for its keys, and an unpinned word is a guess only if there's none. No key makes it forget a word. That the known words and the odds of each pair are the text's is only tested.
 3. **A pinned word stays pinned, in its own place.** Only ↑, ↓ or Enter can change one, and only the one at the cursor. The sentence's rivals leave it alone too.
-4. **An ended sentence stays as it was,** unless you press Enter with the cursor in it.
+4. **An ended sentence stays as it was,** unless you press Enter with the cursor in it. Only `.`, `1`, `!` or `?` ends one, and only the one with the cursor.
 5. **A kept rival stays,** unless you press Backspace or Delete in the pane, with a rival that has its words selected.
 
 In an unfinished sentence, the command to press a key always adds it to the word at the cursor or starts a new word, and the command to end it freezes the very words that were showing. Which key gives which command is only tested.
 
-The rivals under "This sentence" are always those of the cursor's sentence as it is now. Starting again from your notes, with any text, keeps rules 1 and 2 and leaves the pins, ended sentences and kept rivals as they were read. Writing the file and reading it back are only tested.
+The rivals under "This sentence" are always those of the cursor's sentence as it is now, and each of their words is the one that you meant or a known one. Starting again from your notes, with any text, keeps rules 1 and 2 and leaves the pins, ended sentences and kept rivals as they were read. Writing the file and reading it back are only tested.
 
 The proofs start once the terminal library has handed over a key, and stop at the state that the screen is drawn from. They're about calls that return, so they don't rule out a panic. Indexes and sums that aren't proved safe are checked as it runs.
 
 ## What's only tested
 - **From a text to a reading.** Drawn texts are compared with a slow model that shares no code with the program: their words, the odds of their pairs, and the reading around any pins.
 - **That each key does its job.** Rules 3 to 5 only say what a key can't do. Drawn keys are pressed, with saving and loading in between, and each word's keys, the pins, the five rules and the page's colors are checked after every one. Where the cursor goes, and which reading or letter comes next, are tested by examples.
-- **The rest:** which guess is shown, which rivals are found and how they rank, the screen, and the file, including a kill and two copies that save at once.
+- **The rest:** which guess is shown, which rivals are found and how they rank, that a word comes out as you spell it, the screen, and the file. That includes a kill, a failing disk, another program changing the file, and two copies that save at once.
