@@ -1,26 +1,29 @@
 # Notes
 
 ## Open questions about the spec
-- **Which eight keys?** We took a phone's: 2 is abc, and so on to 9, which is wxyz. A letter on a full keyboard presses the key that it's on, and the notepad isn't told which letter it was.
-- **Does "don't" match the keys for d, o, n and t "exactly"?** We say yes. An apostrophe has no key, so a word brings its own.
-- **May she change a word that she has pinned?** Only by pinning another reading of it, by spelling it, or by unpinning it first. Nothing else changes or erases it. The spec says "never", so ↑, ↓ and `*` could instead refuse until it's unpinned. As it is, ↓ on a pinned word that the text lacks replaces it, even with a guess, and only spelling brings it back.
-- **What makes a rival funny?** We took it to be a long word in the wrong place, in a sentence that still reads smoothly.
-- **Should she be able to forget a word that she spelled?** She can't, short of editing the file, so a slip is offered first for good. Unpinning it could forget it.
-- **Which words can the keys type?** Those of a to z, with any accents. A word with ß, æ or ø is passed over, and a soft hyphen splits a word in two. Those could be read as ss, ae, o and nothing.
+None.
 
 ## Rules that must always hold
 1. Every word that I'm offered, in my sentence, among its choices or in a rival, matches exactly the keys that I pressed for it.
 2. My unfinished sentence shows the likeliest reading of all its words together.
-3. A word that I've pinned never changes, and the words around it are chosen to suit it.
+3. A word that I've pinned never changes, unless I unpin it or replace it myself, and the words around it are chosen to suit it.
 4. A sentence that I've ended stays as it was until I reopen it.
 5. A rival that I've kept stays until I let it go.
+6. A word that I spelled is offered until I press Delete on it, and no other word is ever forgotten.
+7. Forgetting a word never changes a pinned word, an ended sentence or a kept rival.
 
 ## Other rules
+- The eight keys are a phone's. A letter on a full keyboard presses the key that it's on, and the notepad isn't told which letter it was.
+- An apostrophe has no key, so a word brings its own: "don't" matches the keys for d, o, n and t exactly.
+- She may replace her own pin by ↑, ↓ or spelling, without unpinning it first.
+- A funny rival has a long word in the wrong place, in a sentence that still reads smoothly.
 - Keys that type no known word show a guess, which is the start of the nearest known word if there is one.
 - The odds come from the text alone. What she writes teaches nothing, apart from a new word that she spells, which counts as seen three times. A pair's odds are rounded to a thousandth of a bit.
 - In the text, case and accents are ignored. A full stop, `!`, `?`, `…` or a blank line ends a sentence. Words aren't a pair across `;`, `:`, a parenthesis, a number or a word that the keys can't type. Other marks, such as commas and quotation marks, are passed over.
 - A text that isn't UTF-8, or has no words, is refused.
 - Spelling chooses letters for the keys that were pressed, and never changes the keys. Typing a letter takes away an apostrophe just after it, so a word that's typed out has only those that she types. Turning a letter leaves them.
+- While she's writing, Delete forgets the word that a pin would be for, if she spelled it, even in an ended sentence. From then on the offers and the odds are as if she never had, so it's still offered if the text has it, and she may spell it again. Every unfinished sentence is read again at once, and collected rivals stay as they are. Unpinning forgets nothing.
+- A notice says what Delete forgot, or that only a word that she spelled can be forgotten. The screen names the key while she's on such a word.
 - A key that's pressed on a pinned word starts the next word. In the gap after a word, pinning and spelling apply to that word.
 - The first word of a sentence and "I" get capitals. There are no commas, and a paste is ignored.
 - Several sentences can be open at once. Ending any of them moves the cursor to the end of the notes.

@@ -36,6 +36,8 @@ Your notes, your own words and your rivals are saved as you write, in notepad.js
 
 A word is cyan while it can still change, magenta when it just has, yellow and underlined when it's pinned, and red when it's only a guess.
 
+The keys type only the letters a to z, and accents in the text are ignored. A word with any other letter, such as ß, æ or ø, is passed over, so it's never offered.
+
 ## What's proved
 These hold after any key, while you're writing, spelling or looking at the rivals.
 
