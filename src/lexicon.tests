@@ -66,3 +66,10 @@ test "a text teaches the same in single quotation marks as in double ones" {
   expect single.surprise(word_for("on"), word_for("he"))
     == double.surprise(word_for("on"), word_for("he"))
 }
+
+test "a soft hyphen doesn't split a word" {
+  known = lexicon_of("A won\u{AD}der\u{AD}ful day.")
+  expect known.offers(keys_for("966337385")) == [word_for("wonderful")]
+  expect known.knows(word_for("wonderful"))
+  expect not known.offers(keys_for("337")).any(offer => known.knows(offer))
+}
