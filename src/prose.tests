@@ -1,4 +1,6 @@
+import random
 import unicode
+import ./model
 
 fn tokens(text: Str) -> Text {
   var shown = List<Text>()
@@ -35,6 +37,17 @@ test "only a letter, a number or one of eight marks comes between two words" {
     parts_them = is_word_or_number or ".!?…;:()".chars.has(char)
     expect (char, tokens("go {char} home") != "go home") == (char, parts_them)
   }
+}
+
+test "a text reads the same with soft hyphens anywhere in it" (seed: u64, ending: Text) {
+  var rng = random.new(seed), hyphenated = ""
+  plain = model.prose_of(model.draw_pieces(edit rng)) + ending.replace("\u{AD}", "")
+  for char in plain.chars {
+    hyphenated.add("\u{AD}".repeat(rng.below(3)))
+    hyphenated.push_char(char)
+  }
+
+  expect tokens(hyphenated) == tokens(plain)
 }
 
 test "any text gives only words that have letters" (text: Text) {
