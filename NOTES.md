@@ -19,7 +19,7 @@ None.
 - A funny rival has a long word in the wrong place, in a sentence that still reads smoothly.
 - Keys that type no known word show a guess, which is the start of the nearest known word if there is one.
 - The odds come from the text alone. What she writes teaches nothing, apart from a new word that she spells, which counts as seen three times. A pair's odds are rounded to a thousandth of a bit.
-- In the text, case and accents are ignored. A full stop, `!`, `?`, `…` or a blank line ends a sentence. Words aren't a pair across `;`, `:`, a parenthesis, a number or a word that the keys can't type. Other marks, such as commas and quotation marks, are passed over.
+- In the text, case and accents are ignored, and it's read as if its soft hyphens weren't there. A full stop, `!`, `?`, `…` or a blank line ends a sentence. Words aren't a pair across `;`, `:`, a parenthesis, a number or a word that the keys can't type. Other marks, such as commas and quotation marks, are passed over.
 - A text that isn't UTF-8, or has no words, is refused.
 - Spelling chooses letters for the keys that were pressed, and never changes the keys. Typing a letter takes away an apostrophe just after it, so a word that's typed out has only those that she types. Turning a letter leaves them.
 - While she's writing, Delete forgets the word that a pin would be for, if she spelled it, even in an ended sentence. From then on the offers and the odds are as if she never had, so it's still offered if the text has it, and she may spell it again. Every unfinished sentence is read again at once, and collected rivals stay as they are. Unpinning forgets nothing.

@@ -2,6 +2,9 @@
 import unicode
 import ./word { Word }
 
+// This only marks where a word may be broken at the end of a line.
+const soft_hyphen = '\u{AD}'
+
 pub type Token =
   | word(Word)
   | sentence_end
@@ -11,6 +14,7 @@ pub type Token =
 pub fn each_token(text: Str, visit: fn(Token)) {
   var run = "", is_line_blank = true
   for char in text.chars {
+    if char == soft_hyphen { continue }
     if is_in_word(char) {
       run.push_char(if char == '’' { '\'' } else { char })
     } else {
