@@ -1,4 +1,5 @@
 // A Session runs the view with no terminal.
+import ./corpus { village_text }
 import ./helpers { lexicon_of, small_lexicon }
 import ./lexicon { Lexicon }
 
@@ -11,7 +12,12 @@ fn frame_after(typed: Str, size: (Int, Int) = (80, 24)) -> tui.Frame {
 }
 
 fn frame_with(known: Lexicon, typed: Str, size: (Int, Int)) -> tui.Frame {
-  var state = App.new(known), session = ui.Session.new(size)
+  var state = App.new(known)
+  press(edit state, typed, size)
+}
+
+fn press(edit state: App, typed: Str, size: (Int, Int) = (80, 24)) -> tui.Frame {
+  var session = ui.Session.new(size)
   session.send_keys(typed, uses_alt: false)
   session.render((edit provider) => with ui.View = edit provider { show(edit state) })
 }
@@ -34,6 +40,39 @@ test "a letter does no more than press its key" {
 test "she goes back and pins a reading" {
   screen = screen_after("4663 47{left}{down}")
   expect screen.contains(each("│ Good is ", "Readings of 4663, pinned", "home  good  gone  hood"))
+}
+
+// Returns the cursor's sentence, with each pinned word in brackets.
+fn line_of(state: App) -> Text {
+  current = state.pad.current()
+  texts = sentence.written(current.words(), current.mark)
+  List
+    .filled_by(texts.size, at => {
+      if current.slots[at].is_pinned { "[{texts[at]}]" } else { copy texts[at] }
+    })
+    .join(" ")
+}
+
+test "after Home, she can fix the first word, or put a new one before it" {
+  var state = App.new(lexicon_of(village_text))
+  screen = press(edit state, "4663 47{home}").text()
+  expect screen.contains("Readings of 4663") and screen.contains("home  good  gone  hood")
+  expect line_of(state) == "Home is"
+  for (typed, line) in [(down, "[Good] is"), ("\r", "Home is"), ("*hood\r", "[Hood] is")] {
+    _ = press(edit state, typed)
+    expect line_of(state) == line
+  }
+
+  expect press(edit state, "8").text().contains("│ 8 4663 47 ")
+}
+
+test "after Home, Enter reopens an ended sentence and pins nothing" {
+  reopened = "4663 47.{left}{home}\r"
+  expect screen_after(reopened).contains("│ 4663 47 ") and drawn_in(yellow, reopened).is_empty()
+}
+
+test "in an empty notepad, there's no word to work on" {
+  expect screen_after(home + each("\r", down, "*")).contains("Type a word first.")
 }
 
 test "a long list of readings scrolls to the one that's showing" {
