@@ -72,6 +72,7 @@ fn write(edit line: Line, key: tui.Key, before: App, after: App) {
     :before(here) => (here - 1, false)
   }
 
+  focus = max(at, 0)  // Before the first word, a pin is for that word.
   is_open = is_on_word and not line.words[at].is_pinned
   match key {
     :char(digit) if digit is '2'..='9' => if is_open {
@@ -84,10 +85,12 @@ fn write(edit line: Line, key: tui.Key, before: App, after: App) {
       _ = line.words[at].digits.pop()
       if line.words[at].digits.is_empty() { _ = line.words.remove(at) }
     }
-    :enter if at >= 0 => line.words[at].is_pinned = not line.words[at].is_pinned
-    :up | :down if at >= 0 => {
-      line.words[at].is_pinned = true
-      line.words[at].text = plain(after.pad.current().slots[at].word)
+    :enter if not line.words.is_empty() => {
+      line.words[focus].is_pinned = not line.words[focus].is_pinned
+    }
+    :up | :down if not line.words.is_empty() => {
+      line.words[focus].is_pinned = true
+      line.words[focus].text = plain(after.pad.current().slots[focus].word)
     }
     else => {}
   }

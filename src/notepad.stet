@@ -54,6 +54,13 @@ pub fn Notepad.current(self) -> read Sentence { @sentences[@line] }
 
 // Returns the position of the word that a pin would be for, which is at the cursor or just before.
 pub fn Notepad.focus(self) -> Size? {
+  // Wherever the cursor is in a sentence that has words, she can work on one that it touches.
+  claim (result is none) == @current().slots.is_empty()
+  claim if result is some(at) {
+    at < @current().slots.size
+      and (@spot == :on(at) or @spot == :before(at) or @spot == :before(at + 1))
+  }
+
   match @spot {
     :on(at) => at
     :before(at) => Size.of(at - 1)
