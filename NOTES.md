@@ -24,7 +24,7 @@ None.
 - Spelling chooses letters for the keys that were pressed, and never changes the keys. Typing a letter takes away an apostrophe just after it, so a word that's typed out has only those that she types. Turning a letter leaves them.
 - While she's writing, Delete forgets the word that a pin would be for, if she spelled it, even in an ended sentence. From then on the offers and the odds are as if she never had, so it's still offered if the text has it, and she may spell it again. Every unfinished sentence is read again at once, and collected rivals stay as they are. Unpinning forgets nothing.
 - A notice says what Delete forgot, or that only a word that she spelled can be forgotten. The screen names the key while she's on such a word.
-- A key that's pressed on a pinned word starts the next word. In the gap after a word, pinning and spelling apply to that word.
+- A key that's pressed on a pinned word starts the next word. In the gap after a word, the readings, pinning, spelling and forgetting are for that word. In the gap before a sentence's first word they're for that one, though one of the eight keys still starts a new word there.
 - The first word of a sentence and "I" get capitals. There are no commas, and a paste is ignored.
 - Several sentences can be open at once. Ending any of them moves the cursor to the end of the notes.
 - The pane shows up to three rivals to the cursor's sentence. Ending a sentence collects its best one, and the ten funniest of those stay. Rivals with the same words count as one. A rival only swaps in known words, and never a guess.

@@ -53,6 +53,7 @@ pub fn Notepad.restore(take sentences: List<Sentence>) -> Notepad {
 pub fn Notepad.current(self) -> read Sentence { @sentences[@line] }
 
 // Returns the position of the word that a pin would be for, which is at the cursor or just before.
+// Before the first word, it's that one.
 pub fn Notepad.focus(self) -> Size? {
   // Wherever the cursor is in a sentence that has words, she can work on one that it touches.
   claim (result is none) == @current().slots.is_empty()
@@ -63,7 +64,7 @@ pub fn Notepad.focus(self) -> Size? {
 
   match @spot {
     :on(at) => at
-    :before(at) => Size.of(at - 1)
+    :before(at) => if @current().slots.is_empty() { none } else { max(at - 1, 0) }
   }
 }
 

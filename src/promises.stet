@@ -40,7 +40,7 @@ spec fn keeps_pins_around(cursor: Spot, before: [Slot], after: [Slot], may_repin
   may_go = cursor is :on(at) and at < before.size and not before[at].is_pinned
   (0 <= shift <= 1 or (shift == -1 and may_go)) and every at, slot in before {
     not slot.is_pinned
-      or (may_repin and at == first_moved - 1)
+      or (may_repin and at == max(first_moved - 1, 0))
       or after.get(if at < first_moved { at } else { at + shift }) == slot
   }
 }
