@@ -2,7 +2,9 @@
 import ./corpus { village_text }
 import ./helpers { lexicon_of, small_lexicon }
 import ./lexicon { Lexicon }
+import ./saved
 
+const up = "\x1b[A"
 const down = "\x1b[B"
 const left = "\x1b[D"
 const home = "\x1b[H"
@@ -73,6 +75,26 @@ test "after Home, Enter reopens an ended sentence and pins nothing" {
 
 test "in an empty notepad, there's no word to work on" {
   expect screen_after(home + each("\r", down, "*")).contains("Type a word first.")
+}
+
+fn restarted(state: App, text: Str) -> App { saved.decode(lexicon_of(text), saved.encode(state)) }
+
+test "a pinned word that the text lacks gives way to a known word, but not to a guess" {
+  var state = App.new(lexicon_of(village_text))
+  _ = press(edit state, "4663{down}{down}")
+  expect line_of(state) == "[Hood]"
+
+  state = restarted(state, "A cat sat.")
+  for arrow in [down, up] {
+    screen = press(edit state, arrow).text()
+    expect line_of(state) == "[Hood]" and screen.contains("no other reading")
+    expect screen.contains("│  hood  ") and not screen.contains("iooe")
+    expect not screen.contains("a guess")
+  }
+
+  state = restarted(state, "A good cat.")
+  _ = press(edit state, down)
+  expect line_of(state) == "[Good]"
 }
 
 test "a long list of readings scrolls to the one that's showing" {
@@ -275,7 +297,7 @@ const some_keys = [
   down,
   left,
   home,
-  "\x1b[A",
+  up,
   "\x1b[C",
   "\x1b[F",
   "\x1b[5~",
