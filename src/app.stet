@@ -120,6 +120,7 @@ fn flickers(before: [Slot], pad: Notepad) -> List<Flicker> {
 // Pins the reading that's `step` places on from the one that's showing.
 pub fn App.pin_another(edit self, step: Int) {
   claim keeps_pins(old @pad, @pad, may_repin: true)
+  claim promises.keeps_pins_from_guesses(@known, old @pad, @pad)
 
   slot = @pad.focused_slot() else return @refuse(:no_word)
   offers = @known.offers(slot.keys)

@@ -54,6 +54,11 @@ fn respond(edit state: App, key: tui.Key) {
     },
   )
 
+  // Up and Down never put a guess in the place of a pinned word.
+  claim if key is :up | :down {
+    promises.keeps_pins_from_guesses(state.known, was.pad, state.pad)
+  }
+
   // Only one of the eight keys or Backspace changes a word's keys, and only at the cursor.
   claim keeps_keys(
     was.pad,

@@ -44,7 +44,7 @@ fn settled(take lines: List<Line>) -> List<Line> {
 fn Expected.follow(edit self, key: tui.Key, before: App, after: App) {
   match before.mode {
     :writing => {
-      write(edit @lines[before.pad.line], key, before, after)
+      write(edit @lines[before.pad.line], key, @odds, before, after)
       if not @lines[@lines.size - 1].mark.is_empty() { @lines.push(Line {}) }
     }
     :spelling(draft) => if key is :enter {
@@ -61,7 +61,7 @@ fn Expected.follow(edit self, key: tui.Key, before: App, after: App) {
   }
 }
 
-fn write(edit line: Line, key: tui.Key, before: App, after: App) {
+fn write(edit line: Line, key: tui.Key, odds: Odds, before: App, after: App) {
   if not line.mark.is_empty() {
     if key is :enter { line.mark = "" }
     return
@@ -89,8 +89,10 @@ fn write(edit line: Line, key: tui.Key, before: App, after: App) {
       line.words[focus].is_pinned = not line.words[focus].is_pinned
     }
     :up | :down if not line.words.is_empty() => {
-      line.words[focus].is_pinned = true
-      line.words[focus].text = plain(after.pad.current().slots[focus].word)
+      edit chosen = line.words[focus]
+      if chosen.is_pinned and odds.words_for(chosen.digits).is_empty() { return }
+      chosen.is_pinned = true
+      chosen.text = plain(after.pad.current().slots[focus].word)
     }
     else => {}
   }
@@ -299,4 +301,20 @@ test "whatever was showing, the word that she types out is pinned and learned" (
   expect lines_of(state)[0].words
     == [Typed { digits: digits_of(meant), text: meant, is_pinned: true }]
   expect state.known.spelled.keys().map(each => plain(each)) == [meant]
+}
+
+test "with any text, an arrow moves a pin to a known word, or says that there's none" (seed: u64) {
+  var rng = random.new(seed)
+  pieces = model.draw_pieces(edit rng)
+  digits = each("4663", "46", "2", "999")
+  pinned = draw_word(edit rng, helpers.keys_for(digits))
+  var state = App.new(lexicon_of(model.prose_of(pieces)))
+  for char in digits.chars { respond(edit state, :char(char)) }
+  state.obey(:pin(helpers.word_for(pinned)))
+  respond(edit state, each(:up, :down))
+
+  known = Odds.of(pieces).words_for(digits)
+  now = lines_of(state)[0].words[0]
+  expect now.is_pinned and if known.is_empty() { now.text == pinned } else { known.has(now.text) }
+  expect state.feedback.notice.contains("no other reading") == known.is_empty()
 }

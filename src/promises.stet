@@ -45,6 +45,18 @@ spec fn keeps_pins_around(cursor: Spot, before: [Slot], after: [Slot], may_repin
   }
 }
 
+// Each pinned word is still pinned in its place, unless a known word is pinned there instead.
+pub spec fn keeps_pins_from_guesses(known: Lexicon, before: Notepad, after: Notepad) -> Bool {
+  after.sentences.size >= before.sentences.size and every line, was in before.sentences {
+    every at, slot in was.slots {
+      not slot.is_pinned
+        or (after.sentences[line].slots.get(at) is some(now)
+          and now.is_pinned
+          and (now.word == slot.word or known.knows(now.word)))
+    }
+  }
+}
+
 // Each word still has the keys that were pressed for it, and no word has come or gone. `may_type`
 // lets off the one at the cursor.
 pub spec fn keeps_keys(before: Notepad, after: Notepad, may_type: Bool) -> Bool {
