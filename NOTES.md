@@ -11,11 +11,12 @@ None.
 5. A rival that I've kept stays until I let it go.
 6. A word that I spelled is offered until I press Delete on it, and no other word is ever forgotten.
 7. Forgetting a word never changes a pinned word, an ended sentence or a kept rival.
+8. ↑ and ↓ never put a guess in the place of a word that I've pinned.
 
 ## Other rules
 - The eight keys are a phone's. A letter on a full keyboard presses the key that it's on, and the notepad isn't told which letter it was.
 - An apostrophe has no key, so a word brings its own: "don't" matches the keys for d, o, n and t exactly.
-- She may replace her own pin by ↑, ↓ or spelling, without unpinning it first.
+- She may replace her own pin by ↑, ↓ or spelling, without unpinning it first. If its keys type no known word, its readings show it alone, and ↑ and ↓ say that it has no other reading. In an ended sentence they say how to reopen it instead.
 - A funny rival has a long word in the wrong place, in a sentence that still reads smoothly.
 - Keys that type no known word show a guess, which is the start of the nearest known word if there is one.
 - The odds come from the text alone. What she writes teaches nothing, apart from a new word that she spells, which counts as seen three times. A pair's odds are rounded to a thousandth of a bit.

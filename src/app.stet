@@ -51,10 +51,11 @@ pub type App {
   claim every method except [finish_spelling] { @known == old @known }
 
 table explain(refusal: Refusal) -> Str {
-  :ended      => "This sentence has ended. Enter reopens it."
-  :pinned     => "This word is pinned. Enter unpins it."
-  :no_word    => "Type a word first."
-  :wrong_keys => "That word has other keys."
+  :ended            => "This sentence has ended. Enter reopens it."
+  :pinned           => "This word is pinned. Enter unpins it."
+  :no_word          => "Type a word first."
+  :wrong_keys       => "That word has other keys."
+  :no_other_reading => "This word has no other reading."
 }
 
 pub fn App.new(take known: Lexicon) -> App { App.restore(known, Notepad.new(), Album.new()) }
@@ -122,7 +123,9 @@ pub fn App.pin_another(edit self, step: Int) {
   claim keeps_pins(old @pad, @pad, may_repin: true)
   claim promises.keeps_pins_from_guesses(@known, old @pad, @pad)
 
+  if @pad.current().mark is not none { return @refuse(:ended) }
   slot = @pad.focused_slot() else return @refuse(:no_word)
+  if slot.is_stranded(@known) { return @refuse(:no_other_reading) }
   offers = @known.offers(slot.keys)
   next = if offers.find(slot.word) is some(at) { (at + step).floor_mod(offers.size) } else { 0 }
   @obey(:pin(offers[next]))

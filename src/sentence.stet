@@ -25,7 +25,7 @@ pub type Sentence { pub readonly slots: List<Slot> = [], pub readonly mark: Mark
 // A change at one word. `start` puts a new word before it.
 pub type Revision = start(Key) | extend(Key) | erase_key | pin(Word) | unpin
 
-pub type Refusal = ended | pinned | no_word | wrong_keys
+pub type Refusal = ended | pinned | no_word | wrong_keys | no_other_reading
 
 // Returns the words that a reading may put here.
 pub fn Slot.choices(self, known: Lexicon) -> List<Word> {
@@ -38,6 +38,11 @@ pub fn Slot.choices(self, known: Lexicon) -> List<Word> {
   claim result.size == 1 or every choice in result { known.knows(choice) }
 
   if @is_pinned { [@word] } else { known.offers(@keys) }
+}
+
+// Returns whether this word is pinned, and its keys type no known word that could take its place.
+pub fn Slot.is_stranded(self, known: Lexicon) -> Bool {
+  @is_pinned and not known.knows(known.offers(@keys)[0])
 }
 
 fn unpinned_slot(known: Lexicon, take keys: List<Key>) -> Slot {

@@ -35,7 +35,7 @@ fn readings(state: App) {
   slot =
     state.pad.focused_slot() else return ui.panel("Readings", padding: (1, 0), () => ui.label(" "))
 
-  offers = state.known.offers(slot.keys)
+  offers = if slot.is_stranded(state.known) { [slot.word] } else { state.known.offers(slot.keys) }
   var runs = List<Run>()
 
   // A long list starts near the word that's showing, so that the next ones are in sight too.
@@ -49,7 +49,7 @@ fn readings(state: App) {
     })
   }
 
-  if not state.known.knows(offers[0]) {
+  if not slot.is_pinned and not state.known.knows(offers[0]) {
     runs.push(Run { text: " a guess (* spells it)", style: guess_style })
   }
 

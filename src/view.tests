@@ -97,6 +97,11 @@ test "a pinned word that the text lacks gives way to a known word, but not to a 
   expect line_of(state) == "[Good]"
 }
 
+test "an arrow pins a guess, and in an ended sentence says how to reopen it" {
+  expect screen_after("999{down}").contains("Readings of 999, pinned")
+  expect screen_after("999{down}.{left}{down}").contains("Enter reopens it")
+}
+
 test "a long list of readings scrolls to the one that's showing" {
   known = lexicon_of("good home gone hood hoof hone goof imme inne hond")
   expect frame_with(known, "4663", (80, 24))
