@@ -25,6 +25,12 @@ pub fn Lexicon.learn(edit self, new: Word) {
   @spelled.add(new)
 }
 
+// Takes back a word that she spelled. The others keep their order, which settles ties.
+pub fn Lexicon.forget(edit self, own: Word) {
+  if @spelled.has(own) and @corpus.value.count(own) == 0 { @new_count -= 1 }
+  @spelled.retain(other => other != own)
+}
+
 pub fn Lexicon.count(self, wanted: Word) -> Size {
   seen = @corpus.value.count(wanted)
   if seen == 0 and @spelled.has(wanted) { spelled_count } else { seen }

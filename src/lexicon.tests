@@ -30,6 +30,13 @@ test "a spelled word is offered first, and no word is offered twice" {
   expect text_of(known.offers(keys_for("4663"))) == "hoof home good gone hood"
 }
 
+test "forgetting a word leaves her others in order, and the text's own" {
+  var known = small_lexicon()
+  for spelled in ["hoof", "goof", "good", "hone"] { known.learn(word_for(spelled)) }
+  for forgotten in ["hoof", "good", "home"] { known.forget(word_for(forgotten)) }
+  expect text_of(known.offers(keys_for("4663"))) == "goof hone home good gone hood"
+}
+
 test "spelling a word that the text has leaves the odds alone" {
   var known = lexicon_of("a")
   before = known.surprise(none, word_for("b"))
@@ -54,6 +61,37 @@ test "any text gives the model's words and odds" (pieces: List<Piece>, spelled: 
     for previous in [".", "good", "hood", "in", "we'll", "a"] {
       exact = -1000.0 * odds.chance(previous, next).log2()
       expect (F64(known.surprise(Word.parse(previous), word_for(next))) - exact).abs() < 0.501
+    }
+  }
+}
+
+type Respelled = good | hood | hoof | goof | a | c
+
+test "once a word is forgotten, the offers and the odds are as if she had never spelled it" (
+  pieces: List<Piece>,
+  steps: List<(Respelled, Bool)>,
+) {
+  var known = lexicon_of(model.prose_of(pieces)), spellings = List<Word>()
+  var unspoiled = copy known
+  for (own, is_forgotten) in steps {
+    chosen = word_for(own.name)
+    if is_forgotten {
+      known.forget(chosen)
+      spellings.retain(other => other != chosen)
+    } else {
+      known.learn(chosen)
+      spellings.push(chosen)
+    }
+  }
+
+  for own in spellings { unspoiled.learn(own) }
+  expect known.spelled.keys() == unspoiled.spelled.keys()
+  words = Respelled.all.map(own => word_for(own.name))
+  for next in words {
+    expect known.offers(next.keys()) == unspoiled.offers(next.keys())
+    expect known.surprise(none, next) == unspoiled.surprise(none, next)
+    for previous in words {
+      expect known.surprise(previous, next) == unspoiled.surprise(previous, next)
     }
   }
 }
