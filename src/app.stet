@@ -46,9 +46,11 @@ pub type App {
     keeps_keys(old @pad, @pad, may_type: false) and keeps_open(old @pad, @pad, may_end: false)
   }
 
-  claim every method except [obey, toggle, pin_another, finish_spelling] { @pad == old @pad }
+  claim every method except [obey, toggle, pin_another, finish_spelling, forget] {
+    @pad == old @pad
+  }
   claim every method except [keep_selected, let_go_of_selected] { @album.kept == old @album.kept }
-  claim every method except [finish_spelling] { @known == old @known }
+  claim every method except [finish_spelling, forget] { @known == old @known }
 
 table explain(refusal: Refusal) -> Str {
   :ended            => "This sentence has ended. Enter reopens it."
@@ -56,6 +58,7 @@ table explain(refusal: Refusal) -> Str {
   :no_word          => "Type a word first."
   :wrong_keys       => "That word has other keys."
   :no_other_reading => "This word has no other reading."
+  :not_spelled      => "Only a word that you spelled can be forgotten."
 }
 
 pub fn App.new(take known: Lexicon) -> App { App.restore(known, Notepad.new(), Album.new()) }
@@ -183,6 +186,23 @@ pub fn App.finish_spelling(edit self) {
   @rivals = rivals.funniest(@known, @pad.current())
   @obey(:pin(draft.word))
   @feedback.flickers = flickers(before, @pad)
+}
+
+// Forgets the word that a pin would be for, if she spelled it.
+pub fn App.forget(edit self) {
+  claim keeps_pins(old @pad, @pad, may_repin: false)
+
+  own = copy @pad.focused_slot()?.word else return @refuse(:no_word)
+  if not @known.spelled.has(own) { return @refuse(:not_spelled) }
+  before = @pad.current().slots
+  @known.forget(own)
+  @pad.reread(@known)
+  @rivals = rivals.funniest(@known, @pad.current())
+  ending = if @known.knows(own) { ", though the text still has it." } else { "." }
+  @feedback = Feedback {
+    flickers: flickers(before, @pad),
+    notice: "Forgot \"{own.text()}\"{ending}",
+  }
 }
 
 // Returns what the side pane lists, from the top.

@@ -95,6 +95,7 @@ fn while_writing(edit state: App, key: tui.Key) {
     :down => state.pin_another(1)
     :up => state.pin_another(-1)
     :enter => state.toggle()
+    :delete => state.forget()
     :tab => state.browse(0)
     :escape => ui.quit()
     else => {}

@@ -1,4 +1,4 @@
-// Presses drawn keys with drawn texts, and checks the five rules after each key.
+// Presses drawn keys with drawn texts, and checks the rules of NOTES.md after each key.
 // What a key should do is worked out here on plain strings. Only the cursor and the mode are
 // taken from the program.
 import random { Rng }
@@ -43,6 +43,12 @@ fn settled(take lines: List<Line>) -> List<Line> {
 
 fn Expected.follow(edit self, key: tui.Key, before: App, after: App) {
   match before.mode {
+    :writing if key is :delete => {
+      at = before.pad.focus() else return
+      forgotten = copy @lines[before.pad.line].words[at].text
+      @spelled.retain(own => own != forgotten)
+      @odds.forget(forgotten)
+    }
     :writing => {
       write(edit @lines[before.pad.line], key, @odds, before, after)
       if not @lines[@lines.size - 1].mark.is_empty() { @lines.push(Line {}) }
@@ -50,7 +56,7 @@ fn Expected.follow(edit self, key: tui.Key, before: App, after: App) {
     :spelling(draft) => if key is :enter {
       edit spelled = @lines[before.pad.line].words[before.pad.focus() else panic("no word")]
       spelled = Typed { digits: spelled.digits, text: plain(draft.word), is_pinned: true }
-      @spelled.push(plain(draft.word))
+      @spelled.push_unique(plain(draft.word))
       @odds.learn(plain(draft.word))
     }
     :browsing(at) => {
@@ -109,7 +115,7 @@ fn Expected.reload(edit self, edit state: App, edit rng: Rng) {
 }
 
 fn Expected.check(edit self, state: App) {
-  // Rules 3 and 4, and that each word has the keys that were pressed for it.
+  // Rules 3, 4 and 7, and that each word has the keys that were pressed for it.
   lines = lines_of(state)
   expect settled(lines) == settled(@lines)
   @lines = lines
@@ -136,6 +142,10 @@ fn Expected.check(edit self, state: App) {
 
   // Rule 5.
   expect state.album.kept.map(rival => phrase(rival.words)) == @kept
+
+  // Rule 6.
+  expect state.known.spelled.keys().map(own => plain(own)) == @spelled
+  for own in state.known.spelled { expect state.known.offers(own.keys()).has(own) }
 }
 
 // The colors of the page's words, if these lines are what the words were before the key.
@@ -176,6 +186,13 @@ fn draw_keys(edit rng: Rng, state: App) -> List<tui.Key> {
     return [:char('.')]
   }
 
+  // A word that she spelled is often forgotten, whether or not it's pinned.
+  if state.pad.focused_slot() is some(slot)
+      and state.known.spelled.has(slot.word)
+      and rng.below(4) == 0 {
+    return [:delete]
+  }
+
   runs = ["4663 ", "4663", "46 ", "9355 ", "2 ", "2", "6", " ", ".", "?", "*", "*44", "* '"]
   singles: List<tui.Key> = [
     :enter,
@@ -204,9 +221,7 @@ fn draw_keys(edit rng: Rng, state: App) -> List<tui.Key> {
   }
 }
 
-test "whatever is pressed, saved or loaded, the five rules hold and the colors are right" (
-  seed: u64,
-) {
+test "whatever is pressed, saved or loaded, the rules hold and the colors are right" (seed: u64) {
   var rng = random.new(seed), state = App.new(lexicon_of(""))
   var expected = Expected { lines: [], odds: Odds.of([]) }
   expected.reload(edit state, edit rng)
@@ -225,7 +240,7 @@ test "whatever is pressed, saved or loaded, the five rules hold and the colors a
       expected.follow(key, before, state)
 
       // A key that means nothing here leaves the last one's flickers showing.
-      if key is :delete | :char('\'') {
+      if key is :char('\'') {
         expect colors_drawn(state) == colors_drawn(before)
       } else {
         expect colors_drawn(state) == expected.styles(state)

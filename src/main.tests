@@ -69,6 +69,12 @@ test "the notes and the kept rivals are there the next time" {
   expect Fs.files.keys() == ["diary.json"]
 }
 
+test "forgetting a word is saved, even if she does nothing else" {
+  expect run_typing("932727*zebrar\r") == 0
+  expect run_typing("\x1b[3~") == 0
+  expect run_typing(".932727") == 0 and Stdout.out.ends_with("Zebrar.\nYearas\n")
+}
+
 test "nothing is saved if nothing was written" {
   expect run_typing("") == 0 and Fs.files.is_empty()
 }

@@ -60,6 +60,8 @@ pub fn Odds.learn(edit self, word: Str) {
   if not @knows(word) { @new_words.push(word) }
 }
 
+pub fn Odds.forget(edit self, word: Str) { @new_words.retain(other => other != word) }
+
 // A new word counts as seen three times.
 fn Odds.seen(self) -> List<Text> {
   @pairs.map(pair => copy pair.1) + @new_words + @new_words + @new_words

@@ -130,7 +130,7 @@ pub fn Notepad.obey(edit self, known: Lexicon, command: Command) {
   }
 }
 
-// Reads each unfinished sentence again, for when a word has been learned.
+// Reads each unfinished sentence again, for when a word has been learned or forgotten.
 pub fn Notepad.reread(edit self, known: Lexicon) {
   claim @sentences.size == (old @sentences).size
   claim every line, before in old @sentences { is_reread(before, @sentences[line]) }

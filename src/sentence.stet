@@ -25,7 +25,7 @@ pub type Sentence { pub readonly slots: List<Slot> = [], pub readonly mark: Mark
 // A change at one word. `start` puts a new word before it.
 pub type Revision = start(Key) | extend(Key) | erase_key | pin(Word) | unpin
 
-pub type Refusal = ended | pinned | no_word | wrong_keys | no_other_reading
+pub type Refusal = ended | pinned | no_word | wrong_keys | no_other_reading | not_spelled
 
 // Returns the words that a reading may put here.
 pub fn Slot.choices(self, known: Lexicon) -> List<Word> {

@@ -8,6 +8,8 @@ const up = "\x1b[A"
 const down = "\x1b[B"
 const left = "\x1b[D"
 const home = "\x1b[H"
+const page_up = "\x1b[5~"
+const delete = "\x1b[3~"
 
 fn frame_after(typed: Str, size: (Int, Int) = (80, 24)) -> tui.Frame {
   frame_with(small_lexicon(), typed, size)
@@ -74,7 +76,7 @@ test "after Home, Enter reopens an ended sentence and pins nothing" {
 }
 
 test "in an empty notepad, there's no word to work on" {
-  expect screen_after(home + each("\r", down, "*")).contains("Type a word first.")
+  expect screen_after(home + each("\r", down, "*", delete)).contains("Type a word first.")
 }
 
 fn restarted(state: App, text: Str) -> App { saved.decode(lexicon_of(text), saved.encode(state)) }
@@ -173,6 +175,79 @@ test "an ended sentence can't be spelled in, and doesn't take up a new word" {
 
 test "a reopened sentence takes up a word that's spelled in another" {
   expect screen_after("364 468.{left}\r\x1b[F468*gnu\r").contains("│ Dog gnu ")
+}
+
+// Returns what the box of readings lists.
+fn readings_in(frame: tui.Frame) -> Text {
+  screen = frame.text()
+  rows = screen.lines()
+  title = rows.find_where(row => row.contains("Readings of")) else panic("no readings are shown")
+  rows[title + 1].split_text("│").list()[1].words().list().join(" ")
+}
+
+test "a slip is forgotten for good, though it stays where it's pinned" {
+  var state = App.new(lexicon_of(village_text))
+  screen = press(edit state, "93 729 932727*zebrar\r*zebras\r{down}{delete}").text()
+  expect line_of(state) == "We saw [zebrar]" and screen.contains(`Forgot "zebrar".`)
+  _ = press(edit state, down)
+  expect line_of(state) == "We saw [zebras]"
+  expect readings_in(press(edit state, ".932727")) == "zebras" and line_of(state) == "Zebras"
+
+  state = restarted(state, village_text)
+  expect readings_in(press(edit state, "")) == "zebras" and line_of(state) == "Zebras"
+}
+
+test "a forgotten word leaves an unfinished sentence, and stays in an ended one" {
+  var state = App.new(lexicon_of(village_text))
+  _ = press(edit state, "932727*zebrar\r.932727")
+  expect state.pad.text() == "Zebrar.\nZebrar"
+  expect readings_in(press(edit state, delete)) == "yearas a guess (* spells it)"
+  expect state.pad.text() == "Zebrar.\nYearas"
+  expect press(edit state, "{page_up}\r{down}").text().contains("no other reading")
+  expect line_of(state) == "[Zebrar]"
+}
+
+test "only her own spelling is forgotten, so a word of the text is still offered" {
+  var state = App.new(lexicon_of(village_text))
+  expect press(edit state, "4663{delete}").text().contains("Only a word that you spelled")
+  expect line_of(state) == "Good"
+  frame = press(edit state, "*home\r{delete}")
+  expect line_of(state) == "[Home]" and readings_in(frame) == "home good gone hood hoof"
+  expect frame.text().contains(`Forgot "home", though the text still has it.`)
+
+  state = restarted(state, "A cat sat.")
+  expect readings_in(press(edit state, "\r")) == "iooe a guess (* spells it)"
+  expect line_of(state) == "Iooe"
+}
+
+test "Delete works after Home and in an ended sentence, and the other sentences follow" {
+  var state = App.new(small_lexicon())
+  _ = press(edit state, "468*gnu\r 364.468{page_up}{home}")
+  expect state.pad.text() == "Gnu dog.\nGnu"
+  _ = press(edit state, delete)
+  expect state.pad.text() == "Gnu dog.\nHot"
+}
+
+fn pane_of(state: App) -> List<Text> {
+  state.pane_entries().map(((shelf, rival)) => "{shelf.name}: {rival.text()}")
+}
+
+test "a forgotten word stays in the collected and kept rivals, and leaves this sentence's" {
+  var state = App.new(small_lexicon())
+  _ = press(edit state, "364*fog\r.4663\r 364\t\r\t.4663\r 364 364*fog\r")
+  expect pane_of(state) == ["current: Good fog fog", "collected: Good fog.", "kept: Good fog"]
+  _ = press(edit state, delete)
+  expect pane_of(state) == ["collected: Good fog.", "kept: Good fog"]
+}
+
+test "unpinning forgets nothing, nor does Delete in the pane or while spelling" {
+  var state = App.new(small_lexicon())
+  _ = press(edit state, "228 468*gnu\r" + each("\r", "\t{delete}", "*{delete}"))
+  expect state.known.spelled.keys() == [helpers.word_for("gnu")]
+}
+
+test "a forgotten word can be spelled again" {
+  expect screen_after("468*gnu\r{delete}*\r 468").contains("│ Gnu gnu ")
 }
 
 test "the pane follows the sentence, and collects its best rival when it ends" {
@@ -305,8 +380,9 @@ const some_keys = [
   up,
   "\x1b[C",
   "\x1b[F",
-  "\x1b[5~",
+  page_up,
   "\x1b[6~",
+  delete,
 ]
 
 test "whatever is pressed, the word at the cursor shows with its keys" (choices: List<u8>) {
