@@ -31,6 +31,7 @@ Your notes, your own words and your rivals are saved as you write, in notepad.js
 | ↑ ↓ | Pins another reading of the word |
 | Enter | Pins or unpins the word. In an ended sentence, reopens it |
 | `*` or `#` | Spells out the word. Press a letter's key until it's right, Space for the next letter, and Enter to learn the word |
+| Delete | Forgets the word, if it's one that you spelled. It stays wherever it's pinned, in ended sentences, and in collected and kept rivals |
 | Tab | Goes to the rivals and back. There, Enter keeps one and Backspace lets it go |
 | Esc | Quits |
 

@@ -127,7 +127,19 @@ fn help(state: App) {
     return hints([("'", "apostrophe"), ("Enter", "pin and learn the word"), ("Esc", "cancel")])
   }
 
-  hints([("Space", "next word"), (". ! ?", "end sentence"), ("←→", "go back"), ("Esc", "quit")])
+  var first_row: List<(Str, Str)> = [
+    ("Space", "next word"),
+    (". ! ?", "end sentence"),
+    ("←→", "go back"),
+    ("Esc", "quit"),
+  ]
+
+  // This goes first, so that a narrow window doesn't cut it off.
+  if state.pad.focused_slot() is some(slot) and state.known.spelled.has(slot.word) {
+    first_row.insert(0, ("Delete", "forget"))
+  }
+
+  hints(first_row)
   hints([
     ("↑↓", "pin another reading"),
     ("Enter", "pin, unpin or reopen"),

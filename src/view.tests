@@ -246,6 +246,14 @@ test "unpinning forgets nothing, nor does Delete in the pane or while spelling" 
   expect state.known.spelled.keys() == [helpers.word_for("gnu")]
 }
 
+test "the screen tells her of Delete while she's on a word that she spelled" {
+  spelled = "468*gnu\r"
+  on_word = spelled + each("", " ", home, "\r", ".{left}")
+  expect frame_after(on_word, (each(30, 80), 24)).text().contains("Delete forget")
+  expect screen_after(on_word).contains("Esc quit")
+  expect not screen_after(spelled + each(" 364", "*", delete)).contains("Delete")
+}
+
 test "a forgotten word can be spelled again" {
   expect screen_after("468*gnu\r{delete}*\r 468").contains("│ Gnu gnu ")
 }
