@@ -175,9 +175,8 @@ pub fn App.finish_spelling(edit self) {
 
   // The word is learned, and none is forgotten.
   claim if (old @mode) is :spelling(spelled) { @known.knows(spelled.word) }
-  claim every each: Word {
-    if (old @known).knows(each) { @known.knows(each) }
-  }
+  claim if (old @mode) is :spelling(spelled) { @known.spelled.has(spelled.word) }
+  claim promises.keeps_words(old @known, @known, forgotten: none)
 
   :spelling(draft) = replace(edit @mode, :writing) else return
   before = @pad.current().slots
@@ -191,6 +190,12 @@ pub fn App.finish_spelling(edit self) {
 // Forgets the word that a pin would be for, if she spelled it.
 pub fn App.forget(edit self) {
   claim keeps_pins(old @pad, @pad, may_repin: false)
+  claim @album == old @album
+
+  // That word is no longer hers, and no other is forgotten.
+  spec focused = (old @pad).focused_slot()?.word
+  claim if focused is some(word) { not @known.spelled.has(word) }
+  claim promises.keeps_words(old @known, @known, forgotten: focused)
 
   own = copy @pad.focused_slot()?.word else return @refuse(:no_word)
   if not @known.spelled.has(own) { return @refuse(:not_spelled) }

@@ -80,6 +80,17 @@ fn respond(edit state: App, key: tui.Key) {
     let_go: if key is :backspace | :delete { was.selected_rival() } else { none },
   )
 
+  // Only Delete forgets a word, and only the one at the cursor, if she spelled it.
+  claim promises.keeps_words(
+    was.known,
+    state.known,
+    forgotten: if was.mode is :writing and key is :delete {
+      was.pad.focused_slot()?.word
+    } else {
+      none
+    },
+  )
+
   match state.mode {
     :writing => while_writing(edit state, key)
     :spelling(_) => while_spelling(edit state, key)

@@ -13,6 +13,8 @@ pub type Lexicon {
   pub readonly spelled: Set<Word> = Set(),
   new_count: Size = 0,  // how many of those the text lacks
 }
+  // So the odds depend on which words are hers now, and not on any that she has forgotten.
+  claim @new_count == @spelled.keys().count(own => @corpus.value.count(own) == 0)
 
 pub fn Lexicon.new(take learned: Corpus) -> Lexicon { Lexicon { corpus: Frozen.of(learned) } }
 
@@ -27,6 +29,13 @@ pub fn Lexicon.learn(edit self, new: Word) {
 
 // Takes back a word that she spelled. The others keep their order, which settles ties.
 pub fn Lexicon.forget(edit self, own: Word) {
+  claim every other: Word {
+    @spelled.has(other) == (other != own and (old @spelled).has(other))
+  }
+
+  claim @count(own) == (old @corpus).value.count(own)
+  claim every other: Word { other == own or @count(other) == (old self).count(other) }
+
   if @spelled.has(own) and @corpus.value.count(own) == 0 { @new_count -= 1 }
   @spelled.retain(other => other != own)
 }

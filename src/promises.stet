@@ -4,6 +4,7 @@ import ./lexicon { Lexicon }
 import ./notepad { Notepad, Spot }
 import ./rivals { Rival }
 import ./sentence { Slot }
+import ./word { Word }
 
 // Each ended sentence is on its line as it was. `may_reopen` lets off the one with the cursor.
 pub spec fn keeps_ended(before: Notepad, after: Notepad, may_reopen: Bool) -> Bool {
@@ -97,6 +98,18 @@ pub spec fn keeps_open(before: Notepad, after: Notepad, may_end: Bool) -> Bool {
 pub spec fn keeps_rivals(before: Album, after: Album, let_go: Rival?) -> Bool {
   every rival in before.kept {
     (let_go is some(chosen) and chosen.words == rival.words) or after.kept.has(rival)
+  }
+}
+
+// Each word that she spelled is still hers, and each known word is still known. `forgotten` is let
+// off, but only if she spelled it.
+pub spec fn keeps_words(before: Lexicon, after: Lexicon, forgotten: Word?) -> Bool {
+  every each: Word {
+    if before.spelled.has(each) {
+      forgotten == each or (after.spelled.has(each) and after.knows(each))
+    } else {
+      not before.knows(each) or after.knows(each)
+    }
   }
 }
 
