@@ -33,8 +33,10 @@ def rival():
 
 ended = [{**sentence(10), "mark": "period"} for _ in range(5_000)]
 kept = [rival() for _ in range(500)]
+spelled = sorted(set(vocabulary))[:500]
 with open("notepad.json", "w") as file:
-    json.dump({"sentences": ended + [sentence(500)], "spelled": [], "collected": [], "kept": kept}, file)
+    sentences = ended + [sentence(500)]
+    json.dump({"sentences": sentences, "spelled": spelled + ["cook"], "collected": [], "kept": kept}, file)
 
 keyboard, terminal = pty.openpty()
 fcntl.ioctl(terminal, termios.TIOCSWINSZ, struct.pack("4H", 24, 80, 0, 0))
@@ -47,8 +49,10 @@ while b"Rivals" not in screen:
     screen += os.read(keyboard, 65536)
 ready = time.monotonic()
 
-keys = b"843 2665 9368 4663.\x1b"
-os.write(keyboard, keys)
+# She goes back to "cook" and forgets it, and then ends the sentence.
+left, delete = "\x1b[D", "\x1b[3~"
+keys = [*"843 2665 9368 4663", left, left, delete, ".", "\x1b"]
+os.write(keyboard, "".join(keys).encode())
 try:
     while os.read(keyboard, 65536):
         pass
@@ -64,3 +68,4 @@ texts = [[word["text"] for word in each["words"]] for each in notes["sentences"]
 assert texts[:-1] == [[word["text"] for word in each["words"]] for each in ended]
 assert len(texts[-1]) == 504 and texts[-1][-4:] == ["the", "cook", "went", "home"], texts[-1][-4:]
 assert notes["kept"] == kept
+assert notes["spelled"] == spelled
