@@ -43,12 +43,15 @@ The keys type only the letters a to z, and accents in the text are ignored. A wo
 These hold after any key, while you're writing, spelling or looking at the rivals.
 
 1. **Words match their keys.** Every word in a sentence, among its readings, being spelled or in one of its rivals has exactly one letter for each of its keys, and that letter is on that key. A collected or kept rival has the keys of the words that were meant, even if it came from the file. Only one of the eight keys or Backspace changes a word's keys, and only at the cursor.
-2. **Every unfinished sentence shows its likeliest reading.** No way of changing its unpinned words to known ones with the same keys has better odds. Every known word is offered for its keys, and an unpinned word is a guess only if there's none. No key makes it forget a word. That the known words and the odds of each pair are the text's is only tested.
-3. **A pinned word stays pinned, in its own place.** Only ↑, ↓ or Enter can change one, and only the one at the cursor. The sentence's rivals leave it alone too.
+2. **Every unfinished sentence shows its likeliest reading.** No way of changing its unpinned words to known ones with the same keys has better odds. Every known word is offered for its keys, and an unpinned word is a guess only if there's none. That the known words and the odds of each pair are the text's is only tested.
+3. **A pinned word stays pinned, in its own place.** Only ↑, ↓ or Enter can change one, and only the one at the cursor. ↑ and ↓ can put a known word in its place, but never a guess. The sentence's rivals leave it alone too.
 4. **An ended sentence stays as it was,** unless you press Enter with the cursor in it. Only `.`, `1`, `!` or `?` ends one, and only the one with the cursor.
 5. **A kept rival stays,** unless you press Backspace or Delete in the pane, with a rival that has its words selected.
+6. **A word that you spelled stays on offer,** unless you press Delete on it while you're writing. No other word is ever forgotten. Rules 2 to 5 hold for that Delete too, so it changes no pinned word, ended sentence or kept rival.
 
-In an unfinished sentence, the command to press a key always adds it to the word at the cursor or starts a new word, and the command to end it freezes the very words that were showing. Which key gives which command is only tested.
+The word that you pin, spell or forget is one that the cursor is on or beside, and a sentence that has words always has one. That it's the earlier of two neighbors is only tested.
+
+In an unfinished sentence, the command to press a key always adds it to the word at the cursor or starts a new word, and the command to end it freezes the very words that were showing. The command to forget always takes the word at the cursor out of your own words. Which key gives which command is only tested.
 
 The rivals under "This sentence" are always those of the cursor's sentence as it is now, and each of their words is the one that you meant or a known one. Starting again from your notes, with any text, keeps rules 1 and 2 and leaves the pins, ended sentences and kept rivals as they were read. Writing the file and reading it back are only tested.
 
@@ -56,5 +59,6 @@ The proofs start once the terminal library has handed over a key, and stop at th
 
 ## What's only tested
 - **From a text to a reading.** Drawn texts are compared with a slow model that shares no code with the program: their words, the odds of their pairs, and the reading around any pins.
-- **That each key does its job.** Rules 3 to 5 only say what a key can't do. Drawn keys are pressed, with saving and loading in between, and each word's keys, the pins, the five rules and the page's colors are checked after every one. Where the cursor goes, and which reading or letter comes next, are tested by examples.
+- **That each key does its job.** Rules 3 to 6 only say what a key can't do. Drawn keys are pressed, with saving and loading in between, and each word's keys, the pins, your own words, the rules above and the page's colors are checked after every one. Where the cursor goes, and which reading or letter comes next, are tested by examples.
+- **That a forgotten word leaves no trace.** After drawn spellings and forgettings, the offers, their order and the odds are compared with those of a notepad that never had the word.
 - **The rest:** which guess is shown, which rivals are found and how they rank, that a word comes out as you spell it, the screen, and the file. That includes a kill, a failing disk, another program changing the file, and two copies that save at once.
