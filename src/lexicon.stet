@@ -1,22 +1,38 @@
 // The words that the notepad offers, and how surprising each is where it stands.
 import ./corpus { Corpus }
 import ./keypad { Key, Letter, key_of }
+import ./lessons { Lessons, repeats }
 import ./search { Cost }
 import ./word { Word, matches }
 
 // A new word that she spelled out counts as if the text had it this many times.
 const spelled_count = 3
 
-// The corpus is shared, because the whole state of the program is copied at each key.
+// What's large is shared, because the whole state of the program is copied at each key.
 pub type Lexicon {
   corpus: Frozen<Corpus>,
   pub readonly spelled: Set<Word> = Set(),
-  new_count: Size = 0,  // how many of those the text lacks
+  new_count: Size = 0,                             // how many of those the text lacks
+  pub readonly studied: Frozen<List<List<Word>>>,  // the words of each sentence that teaches
+  lessons: Frozen<Lessons>,
 }
   // So the odds depend on which words are hers now, and not on any that she has forgotten.
   claim @new_count == @spelled.keys().count(own => @corpus.value.count(own) == 0)
 
-pub fn Lexicon.new(take learned: Corpus) -> Lexicon { Lexicon { corpus: Frozen.of(learned) } }
+pub fn Lexicon.new(take learned: Corpus) -> Lexicon {
+  Lexicon {
+    lessons: Frozen.of(Lessons.of(learned, Set(), [])),
+    studied: Frozen.of([]),
+    corpus: Frozen.of(learned),
+  }
+}
+
+// Learns from these sentences, in place of those that it was given before. The lessons are always
+// worked out afresh, so nothing is left of a sentence that no longer teaches.
+pub fn Lexicon.study(edit self, take sentences: List<List<Word>>) {
+  @lessons = Frozen.of(Lessons.of(@corpus.value, @spelled, sentences))
+  @studied = Frozen.of(sentences)
+}
 
 // Adds a word that she spelled out. It's remembered even if this text has it, as the next may not.
 pub fn Lexicon.learn(edit self, new: Word) {
@@ -25,6 +41,7 @@ pub fn Lexicon.learn(edit self, new: Word) {
 
   if not @knows(new) { @new_count += 1 }
   @spelled.add(new)
+  @lessons = Frozen.of(Lessons.of(@corpus.value, @spelled, @studied.value))
 }
 
 // Takes back a word that she spelled. The others keep their order, which settles ties.
@@ -38,8 +55,10 @@ pub fn Lexicon.forget(edit self, own: Word) {
 
   if @spelled.has(own) and @corpus.value.count(own) == 0 { @new_count -= 1 }
   @spelled.retain(other => other != own)
+  @lessons = Frozen.of(Lessons.of(@corpus.value, @spelled, @studied.value))
 }
 
+// Returns how often a word was seen, apart from in her sentences, which can't make it known.
 pub fn Lexicon.count(self, wanted: Word) -> Size {
   seen = @corpus.value.count(wanted)
   if seen == 0 and @spelled.has(wanted) { spelled_count } else { seen }
@@ -47,8 +66,15 @@ pub fn Lexicon.count(self, wanted: Word) -> Size {
 
 pub fn Lexicon.knows(self, wanted: Word) -> Bool { @count(wanted) > 0 }
 
+// Returns how many times the sentences that teach use a word, or 0 if it isn't known.
+pub fn Lexicon.uses(self, wanted: Word) -> Size { @lessons.value.uses(wanted) }
+
+fn Lexicon.count_with_lessons(self, wanted: Word) -> Size {
+  @count(wanted) + repeats * @uses(wanted)
+}
+
 // Returns the known words for these keys, or else one guess. Her own words come first, and then the
-// text's, commonest first.
+// text's, commonest first with her sentences counted in.
 pub fn Lexicon.offers(self, keys: [Key]) -> List<Word> {
   claim result.size > 0
   claim every offer in result { matches(offer, keys) }
@@ -61,7 +87,9 @@ pub fn Lexicon.offers(self, keys: [Key]) -> List<Word> {
   claim result.size == 1 or every offer in result { @knows(offer) }
 
   own = @spelled.filter(each => each.has_keys(keys) and @corpus.value.count(each) == 0)
-  known = own.keys() + @corpus.value.words_for(keys)
+  var others = @corpus.value.words_for(keys)
+  others.sort_by_int(each => -@count_with_lessons(each))
+  known = own.keys() + others
   if known.is_empty() { [@guess(keys)] } else { known }
 }
 
@@ -85,7 +113,7 @@ fn letter_for(key: Key, hint: Letter?) -> Letter {
 // The chance is Witten and Bell's: the more different words have followed `previous`, the more is
 // left for a pair that was never seen.
 pub fn Lexicon.surprise(self, previous: Word?, next: Word) -> Cost {
-  pair = @corpus.value.pair(previous, next)
+  pair = @lessons.value.added_to(@corpus.value.pair(previous, next), previous, next)
   if pair.out_of == 0 { return surprise_of(@chance(next)) }
   surprise_of((F64(pair.seen) + F64(pair.kinds) * @chance(next)) / F64(pair.out_of + pair.kinds))
 }
@@ -98,7 +126,8 @@ pub fn Lexicon.affinity(self, previous: Word?, next: Word) -> Int {
 // Every word counts once more than it was seen, so that an unknown one has a chance too.
 fn Lexicon.chance(self, wanted: Word) -> F64 {
   text_total = @corpus.value.word_count() + @corpus.value.vocabulary_size()
-  F64(@count(wanted) + 1) / F64(text_total + @new_count * (spelled_count + 1) + 1)
+  own_total = @new_count * (spelled_count + 1) + repeats * @lessons.value.word_count
+  F64(@count_with_lessons(wanted) + 1) / F64(text_total + own_total + 1)
 }
 
 fn surprise_of(chance: F64) -> Cost {

@@ -96,6 +96,70 @@ test "once a word is forgotten, the offers and the odds are as if she had never 
   }
 }
 
+fn sentences_of(texts: [Str]) -> List<List<Word>> {
+  texts.map(text => text.words().map(each => word_for(each)))
+}
+
+test "a sentence of hers counts as if the text had it three more times" {
+  var known = lexicon_of("a b. a b. a. c.")
+  known.study(sentences_of(["b a b"]))
+  longer = lexicon_of("a b. a b. a. c. b a b. b a b. b a b.")
+  (previous, next) = (Word.parse(each(".", "a", "b", "c", "z")), word_for(each("a", "b", "c", "z")))
+  expect known.surprise(previous, next) == longer.surprise(previous, next)
+  expect text_of(known.offers(keys_for("2"))) == "b a c" and known.uses(word_for("b")) == 2
+}
+
+test "a word that isn't known teaches nothing, and parts its neighbors as a number does" {
+  var known = lexicon_of("a b. c.")
+  known.study(sentences_of(["z b z c", "z"]))
+  longer = lexicon_of("a b. c." + " 1 b 1 c.".repeat(3))
+  (previous, next) = (Word.parse(each(".", "b", "z")), word_for(each("a", "b", "c", "z")))
+  expect known.surprise(previous, next) == longer.surprise(previous, next)
+  expect text_of(known.offers(keys_for("9"))) == "y" and known.uses(word_for("z")) == 0
+}
+
+test "her sentences have no say in a guess" {
+  var known = small_lexicon()
+  known.study(sentences_of(["good good good good"]))
+  expect text_of(known.offers(keys_for("466"))) == "hom"
+}
+
+type Written = good | home | gone | hood | hoof | go | a | b | c
+type Lesson = spell(Written) | forget(Written) | study(List<List<Written>>)
+
+test "whatever came before, the offers and the odds are the model's for what teaches now" (
+  pieces: List<Piece>,
+  steps: List<Lesson>,
+) {
+  var known = lexicon_of(model.prose_of(pieces)), odds = Odds.of(pieces)
+  for step in steps {
+    match step {
+      :spell(own) => {
+        known.learn(word_for(own.name))
+        odds.learn(own.name)
+      }
+      :forget(own) => {
+        known.forget(word_for(own.name))
+        odds.forget(own.name)
+      }
+      :study(sentences) => {
+        known.study(sentences.map(words => words.map(each => word_for(each.name))))
+        odds.teaching = sentences.map(words => words.map(each => copy each.name))
+      }
+    }
+  }
+
+  for next in Written.all.map(each => each.name) {
+    offers = known.offers(word_for(next).keys()).filter(offer => known.knows(offer))
+    expect offers.map(offer => offer.text()) == odds.words_for(model.digits_of(next))
+    expect known.uses(word_for(next)) == odds.uses(next)
+    for previous in [".", "good", "hood", "hoof", "go", "a"] {
+      exact = -1000.0 * odds.chance(previous, next).log2()
+      expect (F64(known.surprise(Word.parse(previous), word_for(next))) - exact).abs() < 0.501
+    }
+  }
+}
+
 test "a text teaches the same in single quotation marks as in double ones" {
   (open, close) = each(("'", "'"), ("‘", "’"))
   single = lexicon_of("{open}Go on,{close} he said. {open}Go on.{close} Home we went.")

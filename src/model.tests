@@ -41,8 +41,9 @@ pub fn digits_of(word: Str) -> Text {
 }
 
 pub type Odds {
-  pairs: List<(Text, Text)>,   // each word of the text, after what came before it
-  new_words: List<Text> = [],  // those that she spelled, and that the text lacks
+  pairs: List<(Text, Text)>,            // each word of the text, after what came before it
+  new_words: List<Text> = [],           // those that she spelled, and that the text lacks
+  pub teaching: List<List<Text>> = [],  // the words of each ended sentence that isn't set aside
 }
 
 pub fn Odds.of(pieces: [Piece]) -> Odds {
@@ -62,22 +63,54 @@ pub fn Odds.learn(edit self, word: Str) {
 
 pub fn Odds.forget(edit self, word: Str) { @new_words.retain(other => other != word) }
 
-// A new word counts as seen three times.
-fn Odds.seen(self) -> List<Text> {
-  @pairs.map(pair => copy pair.1) + @new_words + @new_words + @new_words
+pub fn Odds.knows(self, word: Str) -> Bool {
+  @pairs.any(pair => pair.1 == word) or @new_words.any(own => own == word)
 }
 
-pub fn Odds.knows(self, word: Str) -> Bool { @seen().any(each => each == word) }
+// Each known word of her sentences, after what came before it. Any other is like a number.
+fn Odds.taught(self) -> List<(Text, Text)> {
+  var taught = List<(Text, Text)>()
+  for words in @teaching {
+    var previous = "."
+    for word in words {
+      if @knows(word) { taught.push((previous, word)) }
+      previous = if @knows(word) { copy word } else { ";" }
+    }
+  }
 
+  taught
+}
+
+pub fn Odds.uses(self, word: Str) -> Int { @taught().count(pair => pair.1 == word) }
+
+// Her sentences stand in the text three more times.
+fn Odds.all_pairs(self) -> List<(Text, Text)> {
+  taught = @taught()
+  @pairs + taught + taught + taught
+}
+
+// A new word counts as seen three times.
+fn Odds.seen(self) -> List<Text> {
+  @all_pairs().map(pair => copy pair.1) + @new_words + @new_words + @new_words
+}
+
+// Her new words come first. The others go commonest first, then by the text alone, and then in the
+// order that the text first has them.
 pub fn Odds.words_for(self, digits: Str) -> List<Text> {
-  Set.of(@seen()).keys().filter(word => digits_of(word) == digits)
+  seen = @seen()
+  in_text = @pairs.map(pair => copy pair.1)
+  others = Set.of(in_text).keys().sorted_by(word => {
+    (-seen.count(each => each == word), -in_text.count(each => each == word))
+  })
+
+  (@new_words + others).filter(word => digits_of(word) == digits)
 }
 
 // Witten and Bell's estimate, over single words that each count once more than they were seen.
 pub fn Odds.chance(self, previous: Str, next: Str) -> F64 {
   seen = @seen()
   alone = F64(seen.count(word => word == next) + 1) / F64(seen.size + Set.of(seen).size + 1)
-  followers = @pairs.filter(pair => pair.0 == previous).map(pair => copy pair.1)
+  followers = @all_pairs().filter(pair => pair.0 == previous).map(pair => copy pair.1)
   if followers.is_empty() { return alone }
   kinds = F64(Set.of(followers).size)
   (F64(followers.count(word => word == next)) + kinds * alone) / (F64(followers.size) + kinds)
