@@ -16,11 +16,16 @@ pub fn Album.restore(take collected: List<Rival>, take kept: List<Rival>) -> Alb
 
 pub fn Album.has_kept(self, rival: Rival) -> Bool { @kept.any(other => other.words == rival.words) }
 
-// Adds a rival if it's among the funniest so far. In a tie, the newer one wins.
+// Adds a rival if it's among the funniest so far. In a tie, the newer one wins. One that's
+// collected again keeps its place, though the odds may have changed its wit since.
 pub fn Album.collect(edit self, rival: Rival) {
   claim @kept == old @kept
 
-  @collected.retain(other => other.words != rival.words)
+  if edit @collected.first_where(other => other.words == rival.words) is some(earlier) {
+    earlier = rival.with_wit(earlier.wit)
+    return
+  }
+
   @collected.insert(0, rival)
   @collected.sort_by(each => -each.wit)
   @collected.truncate(collection_size)
