@@ -50,7 +50,10 @@ pub type App {
     @pad == old @pad
   }
   claim every method except [keep_selected, let_go_of_selected] { @album.kept == old @album.kept }
-  claim every method except [finish_spelling, forget] { @known == old @known }
+  claim every method except [obey, toggle, finish_spelling, forget] { @known == old @known }
+  claim every method except [finish_spelling, forget] {
+    promises.knows_the_same(old @known, @known)
+  }
 
 table explain(refusal: Refusal) -> Str {
   :ended            => "This sentence has ended. Enter reopens it."
@@ -71,6 +74,7 @@ pub fn App.restore(take known: Lexicon, take pad: Notepad, take book: Album) -> 
   claim keeps_keys(old pad, result.pad, may_type: false)
   claim keeps_open(old pad, result.pad, may_end: false)
 
+  known.study(pad.teaching())
   pad.reread(known)
   App { rivals: rivals.funniest(known, pad.current()), known, pad, album: book }
 }
@@ -80,6 +84,7 @@ pub fn App.obey(edit self, command: Command) {
   claim keeps_pins(old @pad, @pad, may_repin: command is :pin(_) | :unpin)
   claim keeps_keys(old @pad, @pad, may_type: command is :press(_) | :backspace)
   claim keeps_open(old @pad, @pad, may_end: command is :end(_))
+  claim command is :end(_) | :reopen or @known == old @known
 
   // Ending freezes the very words that were showing.
   spec was = (old @pad).current()
@@ -88,16 +93,24 @@ pub fn App.obey(edit self, command: Command) {
   }
 
   line = @pad.line
-  before = @pad.current().slots
+  did_teach = @pad.current().teaches()
+  var before = @pad.current().slots
   @feedback = Feedback { pressed: if command is :press(key) { key } else { none } }
   @pad.obey(@known, command) catch refusal { return @refuse(refusal) }
-  @rivals = rivals.funniest(@known, @pad.current())
-  if @pad.line == line { @feedback.flickers = flickers(before, @pad) }
-  if command is :end(_) { @collect_from(line) }
-}
+  if @pad.line != line { before = @pad.current().slots }
 
-fn App.collect_from(edit self, line: Size) {
-  if rivals.funniest(@known, @pad.sentences[line]).first() is some(best) { @album.collect(best) }
+  // These are still the rivals from before the key, so the sentence's own lesson has no say.
+  if command is :end(mark) and @rivals.first() is some(best) {
+    @album.collect(best.with_mark(mark))
+  }
+
+  if @pad.sentences[line].teaches() != did_teach {
+    @known.study(@pad.teaching())
+    @pad.reread(@known)
+  }
+
+  @rivals = rivals.funniest(@known, @pad.current())
+  @feedback.flickers = flickers(before, @pad)
 }
 
 // A word only comes or goes at the cursor, so those before it line up from the front, and the

@@ -73,3 +73,24 @@ test "a refusal says what to do" {
   app.toggle()
   expect app.feedback.notice == "Type a word first."
 }
+
+test "a sentence teaches while it's ended, and what that changes flickers" {
+  var app = app_after("4663")
+  app.pin_another(1)
+  app.obey(:end(:period))
+  type_words(edit app, "4663")
+  expect app.pad.text() == "Gone.\nGone"
+  for command in [Command.move(:previous_sentence), :reopen] { app.obey(command) }
+  expect app.pad.text() == "Gone\nGood"
+  app.obey(:end(:period))
+  expect app.feedback.flickers == [Flicker { at: 0, was: word_for("good"), now: word_for("gone") }]
+  expect app.rivals.map(rival => rival.text()).sorted() == ["Good", "Home", "Hood"]
+}
+
+test "a sentence is reopened without its own lesson" {
+  var app = app_after("4663")
+  app.obey(:end(:period))
+  app = App.restore(lexicon_of("Home. Home. Good."), app.pad, app.album)
+  for command in [Command.move(:previous_sentence), :reopen] { app.obey(command) }
+  expect app.pad.text() == "Home"
+}

@@ -65,6 +65,12 @@ fn Expected.follow(edit self, key: tui.Key, before: App, after: App) {
       if key is :backspace | :delete { @kept.retain(each => each != selected) }
     }
   }
+
+  @odds.teaching = teaching_in(@lines)
+}
+
+fn teaching_in(lines: [Line]) -> List<List<Text>> {
+  lines.filter(line => not line.mark.is_empty()).map(line => line.words.map(each => copy each.text))
 }
 
 fn write(edit line: Line, key: tui.Key, odds: Odds, before: App, after: App) {
@@ -110,6 +116,7 @@ fn Expected.reload(edit self, edit state: App, edit rng: Rng) {
   state = saved.decode(lexicon_of(model.prose_of(pieces)), saved.encode(state))
   @odds = Odds.of(pieces)
   for own in @spelled { @odds.learn(own) }
+  @odds.teaching = teaching_in(@lines)
   @lines.retain(line => not line.words.is_empty())
   if @lines.last()?.mark != "" { @lines.push(Line {}) }
 }
@@ -146,6 +153,39 @@ fn Expected.check(edit self, state: App) {
   // Rule 6.
   expect state.known.spelled.keys().map(own => plain(own)) == @spelled
   for own in state.known.spelled { expect state.known.offers(own.keys()).has(own) }
+
+  // Rules 9 and 10, for the words of the cursor's sentence. The model has no memory of past keys.
+  var previous = "."
+  for next in current {
+    shown = helpers.word_for(next.text)
+    offers = state.known.offers(shown.keys()).filter(offer => state.known.knows(offer))
+    expect offers.map(offer => plain(offer)) == @odds.words_for(next.digits)
+    expect state.known.uses(shown) == @odds.uses(next.text)
+    exact = -1000.0 * @odds.chance(previous, next.text).log2()
+    expect (F64(state.known.surprise(Word.parse(previous), shown)) - exact).abs() < 0.501
+    previous = next.text
+  }
+}
+
+// Only ending a sentence collects a rival, the one that was at the top of the pane, and the others
+// keep their order.
+fn check_collected(before: App, after: App) {
+  mark = after.pad.sentences[before.pad.line].mark
+  has_ended = before.pad.current().mark is none and mark is not none
+  if not has_ended or before.rivals.is_empty() {
+    expect after.album.collected == before.album.collected
+    return
+  }
+
+  top = before.rivals[0]
+  earlier = before.album.collected.map(rival => phrase(rival.words))
+  now = after.album.collected.map(rival => phrase(rival.words))
+  expect earlier.strip_prefix(now.filter(each => earlier.has(each))) is some([] | [_])
+  expect if after.album.collected.first_where(rival => rival.words == top.words) is some(found) {
+    found.mark == mark and (found.wit == top.wit or earlier.has(phrase(top.words)))
+  } else {
+    now.size == 10 and after.album.collected.all(rival => rival.wit > top.wit)
+  }
 }
 
 // The colors of the page's words, if these lines are what the words were before the key.
@@ -238,6 +278,7 @@ test "whatever is pressed, saved or loaded, the rules hold and the colors are ri
       session.send_event(:key(key, :plain))
       _ = session.render((edit provider) => with ui.View = edit provider { listen(edit state) })
       expected.follow(key, before, state)
+      check_collected(before, state)
 
       // A key that means nothing here leaves the last one's flickers showing.
       if key is :char('\'') {

@@ -75,6 +75,11 @@ pub fn Notepad.text(self) -> Text {
   @sentences.filter(each => not each.slots.is_empty()).map(each => each.text()).join("\n")
 }
 
+// Returns the words of each sentence that teaches.
+pub fn Notepad.teaching(self) -> List<List<Word>> {
+  @sentences.filter_map(each => if each.teaches() { each.words() } else { none })
+}
+
 // Fails with a Refusal if the command doesn't apply where the cursor is.
 pub fn Notepad.obey(edit self, known: Lexicon, command: Command) {
   // No sentence is lost, and only the one with the cursor can change.
@@ -130,7 +135,7 @@ pub fn Notepad.obey(edit self, known: Lexicon, command: Command) {
   }
 }
 
-// Reads each unfinished sentence again, for when a word has been learned or forgotten.
+// Reads each unfinished sentence again, for when the odds have changed.
 pub fn Notepad.reread(edit self, known: Lexicon) {
   claim @sentences.size == (old @sentences).size
   claim every line, before in old @sentences { is_reread(before, @sentences[line]) }

@@ -113,6 +113,11 @@ pub spec fn keeps_words(before: Lexicon, after: Lexicon, forgotten: Word?) -> Bo
   }
 }
 
+// No word has become known or stopped being so, and she has spelled the same ones.
+pub spec fn knows_the_same(before: Lexicon, after: Lexicon) -> Bool {
+  after.spelled == before.spelled and every each: Word { after.knows(each) == before.knows(each) }
+}
+
 // Each unfinished sentence shows its likeliest reading, whether or not it has the cursor.
 pub spec fn shows_likeliest(known: Lexicon, pad: Notepad) -> Bool {
   every each in pad.sentences {

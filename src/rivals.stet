@@ -45,6 +45,8 @@ pub fn Rival.restore(
   Rival { words, meant, mark, wit }
 }
 
+pub fn Rival.with_mark(self, mark: Mark) -> Rival { Rival { ..self, mark } }
+
 pub fn Rival.with_wit(self, wit: Int) -> Rival { Rival { ..self, wit } }
 
 pub fn Rival.text(self) -> Text { sentence.written(@words, @mark).join(" ") }

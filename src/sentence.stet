@@ -66,6 +66,8 @@ pub fn Sentence.restore(take slots: List<Slot>, mark: Mark?) -> Sentence {
 
 pub fn Sentence.words(self) -> List<Word> { @slots.map(slot => slot.word) }
 
+pub fn Sentence.teaches(self) -> Bool { @mark is not none }
+
 // Returns the words as they're written, with a capital at the start and the mark at the end.
 pub fn written(words: [Word], mark: Mark?) -> List<Text> {
   List.filled_by(words.size, at => {
