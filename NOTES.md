@@ -1,7 +1,7 @@
 # Notes
 
 ## Open questions about the spec
-None.
+- The cases of the ticket on learning list a reading as `i'm`, but the readings have always shown "I'm". The ticket asks for no change to capitals, so it's still "I'm". Should the readings be all lower case?
 
 ## Rules that must always hold
 1. Every word that I'm offered, in my sentence, among its choices or in a rival, matches exactly the keys that I pressed for it.

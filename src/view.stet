@@ -43,8 +43,9 @@ fn readings(state: App) {
   if first > 0 { runs.push(Run { text: "… ", style: muted_style }) }
   for offer in offers[first..] {
     style = if slot.is_pinned { pinned_style } else { Style {} }
+    uses = state.known.uses(offer)
     runs.push(Run {
-      text: " {offer.text()} ",
+      text: if uses > 0 { " {offer.text()} ×{uses} " } else { " {offer.text()} " },
       style: if offer == slot.word { Style { ..style, reverse: true } } else { Style {} },
     })
   }

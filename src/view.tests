@@ -191,10 +191,10 @@ test "a slip is forgotten for good, though it stays where it's pinned" {
   expect line_of(state) == "We saw [zebrar]" and screen.contains(`Forgot "zebrar".`)
   _ = press(edit state, down)
   expect line_of(state) == "We saw [zebras]"
-  expect readings_in(press(edit state, ".932727")) == "zebras" and line_of(state) == "Zebras"
+  expect readings_in(press(edit state, ".932727")) == "zebras ×1" and line_of(state) == "Zebras"
 
   state = restarted(state, village_text)
-  expect readings_in(press(edit state, "")) == "zebras" and line_of(state) == "Zebras"
+  expect readings_in(press(edit state, "")) == "zebras ×1" and line_of(state) == "Zebras"
 }
 
 test "a forgotten word leaves an unfinished sentence, and stays in an ended one" {
@@ -256,6 +256,72 @@ test "the screen tells her of Delete while she's on a word that she spelled" {
 
 test "a forgotten word can be spelled again" {
   expect screen_after("468*gnu\r{delete}*\r 468").contains("│ Gnu gnu ")
+}
+
+test "a sentence that she has fixed once reads right the next time, and after a restart" {
+  var state = App.new(lexicon_of(village_text))
+  _ = press(edit state, "3327 726*sam\r")
+  expect line_of(state) == "Fear [sam]"
+  expect readings_in(press(edit state, "{left}{down}.3327 726")) == "sam ×1 pan ran"
+  expect state.pad.text() == "Dear sam.\nDear sam" and line_of(state) == "Dear sam"
+
+  state = restarted(state, village_text)
+  expect readings_in(press(edit state, "")) == "sam ×1 pan ran"
+  expect state.pad.text() == "Dear sam.\nDear sam" and line_of(state) == "Dear sam"
+}
+
+test "reopening takes a lesson back at once, and ending again teaches it once" {
+  var state = App.new(lexicon_of(village_text))
+  _ = press(edit state, "455 46")
+  expect line_of(state) == "I'll in"
+  expect readings_in(press(edit state, "{down}.455 46")) == "in go ×1 I'm"
+  expect line_of(state) == "I'll go"
+  expect readings_in(press(edit state, "{page_up}\r")) == "in go I'm"
+  expect state.pad.text() == "I'll go\nI'll in"
+  for typed in [".", "{page_up}\r.", "{page_up}\r."] {
+    expect readings_in(press(edit state, typed)) == "in go ×1 I'm"
+    expect state.pad.text() == "I'll go.\nI'll go"
+  }
+}
+
+test "a guess in an ended sentence teaches nothing, and its neighbors aren't a pair" {
+  var state = App.new(lexicon_of(village_text))
+  expect readings_in(press(edit state, "455 932727 46{down}.455 46")) == "in go ×1 I'm"
+  expect state.pad.text() == "I'll yearas go.\nI'll in"
+  expect readings_in(press(edit state, " 932727")) == "yearas a guess (* spells it)"
+}
+
+test "a forgotten word stops teaching, until it's spelled again" {
+  var state = App.new(lexicon_of(village_text))
+  expect readings_in(press(edit state, "932727*zebrar\r.932727")) == "zebrar ×1"
+  _ = press(edit state, delete)
+  for _ in 0..2 {
+    expect readings_in(press(edit state, "")) == "yearas a guess (* spells it)"
+    expect state.pad.text() == "Zebrar.\nYearas"
+    state = restarted(state, village_text)
+  }
+
+  expect readings_in(press(edit state, "*zebrar\r")) == "zebrar ×1"
+}
+
+test "equals keep the text's order, which settles a tie" {
+  var state = App.new(lexicon_of("A bat. A cat. A cat. A cat. A cat."))
+  expect readings_in(press(edit state, "2 228{down}.2 228")) == "cat bat ×1"
+  expect line_of(state) == "A cat"
+  expect readings_in(press(edit state, "{down}.2 228")) == "bat ×2 cat"
+  expect line_of(state) == "A bat"
+  _ = press(edit state, down)
+  expect line_of(state) == "A [cat]"
+}
+
+test "an ended sentence teaches only with a text that has its words" {
+  var state = App.new(lexicon_of(village_text))
+  _ = press(edit state, "4663{down}{down}.")
+  state = restarted(state, "A cat sat.")
+  expect readings_in(press(edit state, "4663")) == "iooe a guess (* spells it)"
+  expect state.pad.text() == "Hood.\nIooe"
+  state = restarted(state, "A good good hood.")
+  expect readings_in(press(edit state, "")) == "hood ×1 good" and line_of(state) == "Hood"
 }
 
 test "the pane follows the sentence, and collects its best rival when it ends" {
