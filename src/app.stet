@@ -46,6 +46,7 @@ pub type App {
     keeps_keys(old @pad, @pad, may_type: false) and keeps_open(old @pad, @pad, may_end: false)
   }
 
+  claim every method except [obey] { promises.keeps_aside(old @pad, @pad, may_toggle: false) }
   claim every method except [obey, toggle, pin_another, finish_spelling, forget] {
     @pad == old @pad
   }
@@ -73,6 +74,7 @@ pub fn App.restore(take known: Lexicon, take pad: Notepad, take book: Album) -> 
   claim keeps_pins(old pad, result.pad, may_repin: false)
   claim keeps_keys(old pad, result.pad, may_type: false)
   claim keeps_open(old pad, result.pad, may_end: false)
+  claim promises.keeps_aside(old pad, result.pad, may_toggle: false)
 
   known.study(pad.teaching())
   pad.reread(known)
@@ -84,7 +86,8 @@ pub fn App.obey(edit self, command: Command) {
   claim keeps_pins(old @pad, @pad, may_repin: command is :pin(_) | :unpin)
   claim keeps_keys(old @pad, @pad, may_type: command is :press(_) | :backspace)
   claim keeps_open(old @pad, @pad, may_end: command is :end(_))
-  claim command is :end(_) | :reopen or @known == old @known
+  claim promises.keeps_aside(old @pad, @pad, may_toggle: command is :toggle_aside)
+  claim command is :end(_) | :reopen | :toggle_aside or @known == old @known
 
   // Ending freezes the very words that were showing.
   spec was = (old @pad).current()
@@ -111,6 +114,12 @@ pub fn App.obey(edit self, command: Command) {
 
   @rivals = rivals.funniest(@known, @pad.current())
   @feedback.flickers = flickers(before, @pad)
+  if command is :toggle_aside { @feedback.notice = aside_notice(@pad.current().is_aside) }
+}
+
+table aside_notice(is_aside: Bool) -> Str {
+  true  => "This sentence is set aside, so it teaches nothing."
+  false => "This sentence is brought back."
 }
 
 // A word only comes or goes at the cursor, so those before it line up from the front, and the

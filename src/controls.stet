@@ -12,6 +12,7 @@ table command_for(key: tui.Key) -> Command? {
   :char('.') or :char('1') => :end(:period)
   :char('!')               => :end(:exclamation)
   :char('?')               => :end(:question)
+  :char('-')               => :toggle_aside
   :backspace               => :backspace
   :left                    => :move(:left)
   :right                   => :move(:right)
@@ -40,7 +41,8 @@ pub fn listen(edit state: App) {
 fn respond(edit state: App, key: tui.Key) {
   spec was = old state
 
-  // Only Enter changes an ended sentence, and only the one that has the cursor.
+  // Only Enter changes an ended sentence's words, pins or mark, and only the one that has the
+  // cursor.
   claim keeps_ended(was.pad, state.pad, may_reopen: was.mode is :writing and key is :enter)
 
   // Only a key that pins or unpins changes a pinned word, and only the one at the cursor.
@@ -71,6 +73,13 @@ fn respond(edit state: App, key: tui.Key) {
     was.pad,
     state.pad,
     may_end: was.mode is :writing and key is :char('.' | '1' | '!' | '?'),
+  )
+
+  // Only `-` sets a sentence aside or brings it back, and only the one that has the cursor.
+  claim promises.keeps_aside(
+    was.pad,
+    state.pad,
+    may_toggle: was.mode is :writing and key is :char('-'),
   )
 
   // Only Backspace or Delete loses a kept rival, and only the one that's selected in the pane.

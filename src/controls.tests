@@ -10,7 +10,7 @@ import ./saved
 import ./word { Word }
 
 data Typed { digits: Text, text: Text = "", is_pinned: Bool = false }
-data Line { words: List<Typed> = [], mark: Text = "" }
+data Line { words: List<Typed> = [], mark: Text = "", is_aside: Bool = false }
 
 // What the notes should hold. `kept` has the words of each kept rival.
 data Expected { lines: List<Line>, kept: List<Text> = [], spelled: List<Text> = [], odds: Odds }
@@ -27,6 +27,7 @@ fn lines_of(state: App) -> List<Line> {
       is_pinned: slot.is_pinned,
     }),
     mark: each.mark?.text else "",
+    is_aside: each.is_aside,
   })
 }
 
@@ -70,10 +71,18 @@ fn Expected.follow(edit self, key: tui.Key, before: App, after: App) {
 }
 
 fn teaching_in(lines: [Line]) -> List<List<Text>> {
-  lines.filter(line => not line.mark.is_empty()).map(line => line.words.map(each => copy each.text))
+  lines
+    .filter(line => not line.mark.is_empty() and not line.is_aside)
+    .map(line => line.words.map(each => copy each.text))
 }
 
 fn write(edit line: Line, key: tui.Key, odds: Odds, before: App, after: App) {
+  if key is :char('-') {
+    line.is_aside = not line.is_aside and not line.words.is_empty()
+    expect after.pad.line == before.pad.line and after.pad.spot == before.pad.spot
+    return
+  }
+
   if not line.mark.is_empty() {
     if key is :enter { line.mark = "" }
     return
@@ -96,6 +105,7 @@ fn write(edit line: Line, key: tui.Key, odds: Odds, before: App, after: App) {
     :backspace if is_open => {
       _ = line.words[at].digits.pop()
       if line.words[at].digits.is_empty() { _ = line.words.remove(at) }
+      if line.words.is_empty() { line.is_aside = false }
     }
     :enter if not line.words.is_empty() => {
       line.words[focus].is_pinned = not line.words[focus].is_pinned
@@ -122,7 +132,7 @@ fn Expected.reload(edit self, edit state: App, edit rng: Rng) {
 }
 
 fn Expected.check(edit self, state: App) {
-  // Rules 3, 4 and 7, and that each word has the keys that were pressed for it.
+  // Rules 3, 4, 7 and 11, and that each word has the keys that were pressed for it.
   lines = lines_of(state)
   expect settled(lines) == settled(@lines)
   @lines = lines
@@ -233,7 +243,7 @@ fn draw_keys(edit rng: Rng, state: App) -> List<tui.Key> {
     return [:delete]
   }
 
-  runs = ["4663 ", "4663", "46 ", "9355 ", "2 ", "2", "6", " ", ".", "?", "*", "*44", "* '"]
+  runs = ["4663 ", "4663", "46 ", "9355 ", "2 ", "2", "6", " ", ".", "?", "-", "*", "*44", "* '"]
   singles: List<tui.Key> = [
     :enter,
     :enter,

@@ -75,6 +75,19 @@ test "forgetting a word is saved, even if she does nothing else" {
   expect run_typing(".932727") == 0 and Stdout.out.ends_with("Zebrar.\nYearas\n")
 }
 
+test "setting aside is saved, even if she does nothing else, and isn't printed" {
+  expect run_typing("69 228\x1b[B.") == 0
+  expect run_typing("\x1b[5~-") == 0
+  expect run_typing("69 228") == 0 and Stdout.out.ends_with("\x1b[?1049lMy bat.\nMy cat\n")
+}
+
+test "a file from before sentences could be set aside teaches, and loading leaves it alone" {
+  notes = `{"sentences":[{"words":[{"text":"my","is_pinned":false},{"text":"bat","is_pinned":true}],"mark":"period"},{"words":[{"text":"my","is_pinned":false},{"text":"cat","is_pinned":false}],"mark":null}],"spelled":[],"collected":[],"kept":[]}`
+  Fs.files["notepad.json"] = copy notes.bytes
+  expect run_typing("") == 0 and Stdout.out.ends_with("My bat.\nMy bat\n")
+  expect Fs.files["notepad.json"] == notes
+}
+
 test "nothing is saved if nothing was written" {
   expect run_typing("") == 0 and Fs.files.is_empty()
 }

@@ -32,6 +32,7 @@ pub type Command =
   | unpin
   | end(Mark)
   | reopen
+  | toggle_aside
   | move(Move)
 
 pub fn Notepad.new() -> Notepad {
@@ -92,6 +93,7 @@ pub fn Notepad.obey(edit self, known: Lexicon, command: Command) {
   claim promises.keeps_pins(old self, self, may_repin: command is :pin(_) | :unpin)
   claim promises.keeps_keys(old self, self, may_type: command is :press(_) | :backspace)
   claim promises.keeps_open(old self, self, may_end: command is :end(_))
+  claim promises.keeps_aside(old self, self, may_toggle: command is :toggle_aside)
   claim if promises.shows_likeliest(known, old self) { promises.shows_likeliest(known, self) }
   claim if fails { self == old self }
 
@@ -131,6 +133,7 @@ pub fn Notepad.obey(edit self, known: Lexicon, command: Command) {
     :unpin => @revise_focus(known, :unpin)
     :end(mark) => @end(mark)
     :reopen => @sentences[@line].reopen(known)
+    :toggle_aside => @sentences[@line].toggle_aside()
     :move(move) => @move(move)
   }
 }
@@ -147,6 +150,7 @@ pub fn Notepad.reread(edit self, known: Lexicon) {
 spec fn is_reread(before: Sentence, after: Sentence) -> Bool {
   if before.mark is not none { return after == before }
   after.mark is none
+    and after.is_aside == before.is_aside
     and after.slots.size == before.slots.size
     and every at in 0..before.slots.size { sentence.is_kept(before.slots[at], after.slots[at]) }
 }

@@ -10,6 +10,8 @@ pub const flicker_style = Style { color: :magenta, bold: true }
 pub const guess_style = Style { color: :red, italic: true }
 pub const muted_style = Style { dim: true }
 
+const aside_sign = "~ "
+
 data Layout {
   rows: List<List<Run>> = [],
   word_rows: List<Int> = [],    // The page starts at one of these, and never at a row of keys.
@@ -37,6 +39,12 @@ fn Layout.add_sentence(edit self, state: App, line: Size, columns: Int) {
   spot = if line == state.pad.line { state.pad.spot } else { none }
   has_keys = shown.mark is none
   var words = List<Run>(), keys = List<Run>(), column = 0
+  if shown.is_aside {
+    words.push(Run { text: aside_sign })
+    keys.push(Run { text: " ".repeat(aside_sign.size) })
+    column = aside_sign.size
+  }
+
   for at, whole in sentence.written(shown.words(), shown.mark) {
     text = unicode.truncate_start(whole, columns - 1)
     width = text.char_count()

@@ -6,10 +6,13 @@ import ./rivals { Rival }
 import ./sentence { Slot }
 import ./word { Word }
 
-// Each ended sentence is on its line as it was. `may_reopen` lets off the one with the cursor.
+// Each ended sentence is on its line with the same words, pins and mark. `may_reopen` lets off the
+// one with the cursor.
 pub spec fn keeps_ended(before: Notepad, after: Notepad, may_reopen: Bool) -> Bool {
   after.sentences.size >= before.sentences.size and every line, was in before.sentences {
-    was.mark is none or (may_reopen and line == before.line) or after.sentences[line] == was
+    was.mark is none
+      or (may_reopen and line == before.line)
+      or (after.sentences[line].slots == was.slots and after.sentences[line].mark == was.mark)
   }
 }
 
@@ -91,6 +94,15 @@ spec fn keeps_keys_around(cursor: Spot, before: [Slot], after: [Slot]) -> Bool {
 pub spec fn keeps_open(before: Notepad, after: Notepad, may_end: Bool) -> Bool {
   after.sentences.size >= before.sentences.size and every line, was in before.sentences {
     was.mark is not none or (may_end and line == before.line) or after.sentences[line].mark is none
+  }
+}
+
+// Each sentence is set aside only if it was, and still is unless it has lost its last word.
+// `may_toggle` lets off the one with the cursor.
+pub spec fn keeps_aside(before: Notepad, after: Notepad, may_toggle: Bool) -> Bool {
+  after.sentences.size >= before.sentences.size and every line, was in before.sentences {
+    (may_toggle and line == before.line)
+      or after.sentences[line].is_aside == (was.is_aside and after.sentences[line].slots.size > 0)
   }
 }
 

@@ -9,7 +9,7 @@ import ./sentence { Mark, Sentence, Slot }
 import ./word { Word }
 
 data SavedWord { text: Text, is_pinned: Bool = false }
-data SavedSentence { words: List<SavedWord>, mark: Mark? }
+data SavedSentence { words: List<SavedWord>, mark: Mark?, is_aside: Bool = false }
 
 // A rival's wit is negated to sort it, which the least Int can't be.
 type Wit = Int where it > Int.min_value()
@@ -41,7 +41,7 @@ fn saved_sentence(original: Sentence) -> SavedSentence? {
   if original.slots.is_empty() { return none }
   words =
     original.slots.map(slot => SavedWord { text: slot.word.text(), is_pinned: slot.is_pinned })
-  SavedSentence { words, mark: original.mark }
+  SavedSentence { words, mark: original.mark, is_aside: original.is_aside }
 }
 
 fn saved_rival(rival: Rival) -> SavedRival {
@@ -68,7 +68,7 @@ pub fn decode(take known: Lexicon, contents: [u8]) -> App {
 }
 
 fn sentence_from(stored: SavedSentence) -> Sentence {
-  Sentence.restore(stored.words.map(each => slot_from(each)), stored.mark)
+  Sentence.restore(stored.words.map(each => slot_from(each)), stored.mark, stored.is_aside)
 }
 
 fn slot_from(stored: SavedWord) -> Slot {

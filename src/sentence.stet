@@ -19,8 +19,13 @@ pub table Mark | text: Str {
 }
 
 // A sentence has ended if it has a mark.
-pub type Sentence { pub readonly slots: List<Slot> = [], pub readonly mark: Mark? = none }
+pub type Sentence {
+  pub readonly slots: List<Slot> = [],
+  pub readonly mark: Mark? = none,
+  pub readonly is_aside: Bool = false,
+}
   claim @mark is none or @slots.size > 0
+  claim not @is_aside or @slots.size > 0
 
 // A change at one word. `start` puts a new word before it.
 pub type Revision = start(Key) | extend(Key) | erase_key | pin(Word) | unpin
@@ -59,14 +64,14 @@ pub fn Slot.restore(take shown: Word, is_pinned: Bool) -> Slot? {
   if shown.letters.is_empty() { none } else { Slot { keys: shown.keys(), word: shown, is_pinned } }
 }
 
-// A sentence with no words can't have ended, so it loses its mark.
-pub fn Sentence.restore(take slots: List<Slot>, mark: Mark?) -> Sentence {
-  Sentence { mark: if slots.is_empty() { none } else { mark }, slots }
+// A sentence with no words can't have ended, or be set aside.
+pub fn Sentence.restore(take slots: List<Slot>, mark: Mark?, is_aside: Bool) -> Sentence {
+  if slots.is_empty() { Sentence.new() } else { Sentence { slots, mark, is_aside } }
 }
 
 pub fn Sentence.words(self) -> List<Word> { @slots.map(slot => slot.word) }
 
-pub fn Sentence.teaches(self) -> Bool { @mark is not none }
+pub fn Sentence.teaches(self) -> Bool { @mark is not none and not @is_aside }
 
 // Returns the words as they're written, with a capital at the start and the mark at the end.
 pub fn written(words: [Word], mark: Mark?) -> List<Text> {
@@ -171,6 +176,7 @@ pub fn Sentence.revise(edit self, known: Lexicon, at: Size, revision: Revision) 
     :unpin => @slots[at] = unpinned_slot(known, copy @slots[at].keys)
   }
 
+  if @slots.is_empty() { @is_aside = false }
   @slots = reread(known, @slots)
 }
 
@@ -219,4 +225,10 @@ pub fn Sentence.reopen(edit self, known: Lexicon) {
 
   @mark = none
   @slots = reread(known, @slots)
+}
+
+// Sets the sentence aside, or brings it back.
+pub fn Sentence.toggle_aside(edit self) {
+  if @slots.is_empty() { fail Refusal.no_word }
+  @is_aside = not @is_aside
 }

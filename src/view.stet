@@ -142,9 +142,10 @@ fn help(state: App) {
 
   hints(first_row)
   hints([
-    ("↑↓", "pin another reading"),
-    ("Enter", "pin, unpin or reopen"),
+    ("↑↓", "pin another"),
+    ("Enter", "pin, unpin, reopen"),
     ("*", "spell"),
+    ("-", "set aside"),
     ("Tab", "rivals"),
   ])
 }

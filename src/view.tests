@@ -143,7 +143,7 @@ test "the page scrolls to the cursor" {
 
 test "any size of terminal can be drawn" {
   size = (each(0, 1, 5, 6, 7, 20), each(0, 1, 11, 12, 13))
-  expect frame_after("4663 47.22222222222222222222222 364 ", size).rows == size.1
+  expect frame_after("4663 47.22222222222222222222222 364 " + each("", "-"), size).rows == size.1
 }
 
 test "a new word is spelled on the eight keys, and is offered from then on" {
@@ -324,6 +324,47 @@ test "an ended sentence teaches only with a text that has its words" {
   expect readings_in(press(edit state, "")) == "hood ×1 good" and line_of(state) == "Hood"
 }
 
+test "a sentence that's set aside teaches nothing, through reopening, ending and a restart" {
+  var state = App.new(lexicon_of(village_text))
+  _ = press(edit state, "69 228{down} 47 66 843 233{down}.69 228 47 66 843 233")
+  expect state.pad.text() == "My bat is on the bee.\nMy bat is on the bed"
+  expect press(edit state, "{page_up}-").text().contains("is set aside")
+  for typed in ["", "\r."] {
+    expect press(edit state, typed).text().contains("│ ~ My bat is on the bee. ")
+    expect state.pad.text() == "My bat is on the bee.\nMy cat is on the bed"
+  }
+
+  state = restarted(state, village_text)
+  expect press(edit state, "").text().contains("│ ~ My bat is on the bee. ")
+  expect state.pad.text() == "My bat is on the bee.\nMy cat is on the bed"
+  screen = press(edit state, "{page_up}-").text()
+  expect screen.contains("brought back") and not screen.contains("~")
+  expect state.pad.text() == "My bat is on the bee.\nMy bat is on the bed"
+}
+
+test "a sentence is no longer set aside once it has lost its last word" {
+  var state = App.new(lexicon_of(village_text))
+  expect press(edit state, "-").text().contains("Type a word first.")
+  expect press(edit state, "4663-").text().contains("│ ~ Good ")
+  screen = press(edit state, "\x7f".repeat(4) + "69 228 47 66 843 233.").text()
+  expect screen.contains("│ My cat is on the bed. ") and not screen.contains("~")
+  expect pane_of(state) == ["collected: My bat is on the bee."]
+  expect readings_in(press(edit state, "233")) == "bed ×1 bee add"
+}
+
+test "the keys and the cursor move along with the words of a sentence that's set aside" {
+  expect screen_after("4663 47-").contains(each("│ ~ Home is ", "│   4663 47 "))
+  typed = "4663 47" + each(" ", home)
+  (column, row) = frame_after(typed).cursor else panic("the cursor is in a gap")
+  expect frame_after(typed + "-").cursor == (column + 2, row)
+}
+
+test "the help tells of setting aside, which does nothing while spelling or in the pane" {
+  expect screen_after("").contains(each("- set aside", "Tab rivals"))
+  typed = "843 228" + each("*", "\t")
+  expect screen_after(typed + "-") == screen_after(typed)
+}
+
 test "the pane follows the sentence, and collects its best rival when it ends" {
   expect screen_after("843 228").contains(each("This sentence", "· The bat"))
   expect screen_after("843 228!364").contains(each("Funniest so far", "· The bat!"))
@@ -444,6 +485,7 @@ const some_keys = [
   " ",
   ".",
   "*",
+  "-",
   "'",
   "\r",
   "\t",
