@@ -76,7 +76,7 @@ pub fn App.restore(take known: Lexicon, take pad: Notepad, take book: Album) -> 
   claim keeps_open(old pad, result.pad, may_end: false)
   claim promises.keeps_aside(old pad, result.pad, may_toggle: false)
 
-  known.study(pad.teaching())
+  known.study(pad.sentences.map(each => each.lesson()))
   pad.reread(known)
   App { rivals: rivals.funniest(known, pad.current()), known, pad, album: book }
 }
@@ -96,7 +96,7 @@ pub fn App.obey(edit self, command: Command) {
   }
 
   line = @pad.line
-  did_teach = @pad.current().teaches()
+  taught = @pad.current().lesson()
   var before = @pad.current().slots
   @feedback = Feedback { pressed: if command is :press(key) { key } else { none } }
   @pad.obey(@known, command) catch refusal { return @refuse(refusal) }
@@ -107,8 +107,9 @@ pub fn App.obey(edit self, command: Command) {
     @album.collect(best.with_mark(mark))
   }
 
-  if @pad.sentences[line].teaches() != did_teach {
-    @known.study(@pad.teaching())
+  lesson = @pad.sentences[line].lesson()
+  if lesson != taught {
+    @known.replace_lesson(taught, lesson)
     @pad.reread(@known)
   }
 

@@ -1,81 +1,96 @@
 // What her own sentences add to the text: how often they use each known word, and each pair.
+//
+// Counting them all again would be too slow for a key, so the counts follow each change. Words that
+// aren't known are counted too, ready for when they are, but are left out of every answer.
 import ./corpus { Corpus, PairCount }
 import ./word { Word }
 
 // Each sentence counts as if it stood in the text this many more times.
 pub const repeats = 3
 
-// What her sentences have after one word, or at their start.
+// The known words that her sentences have after one word, or at their start.
 type Followers {
   total: Size = 0,
-  new_kinds: Size = 0,  // how many different words they have there that the text never does
+  new_kinds: Size = 0,  // how many different ones there are that the text never has there
 }
 
-type Entry { uses: Size = 0, followers: Followers = Followers {} }
+type Entry { is_known: Bool, uses: Size = 0, followers: Followers = Followers {} }
 
 // A word's id is its position in `entries`. A pair with no first word opens a sentence.
 pub type Lessons {
   entries: Map<Word, Entry> = Map(),
   pairs: Map<(Int?, Int), Size> = Map(),
   openers: Followers = Followers {},
-  pub readonly word_count: Size = 0,
+  pub readonly word_count: Size = 0,  // of known words
 }
 
-type Place = opening | after(Int) | interrupted
+pub fn Lessons.new() -> Lessons { Lessons {} }
 
-// A word that's neither the text's nor one that she spelled parts its neighbors, as a number does.
-pub fn Lessons.of(text: Corpus, spelled: Set<Word>, sentences: [List<Word>]) -> Lessons {
-  var lessons = Lessons {}
-  for words in sentences {
-    var place = Place.opening
-    for seen in words {
-      is_known = text.count(seen) > 0 or spelled.has(seen)
-      place = if is_known { :after(lessons.count_word(text, place, seen)) } else { :interrupted }
-    }
+// Counts a sentence in if `change` is 1, and takes it back out if it's -1.
+pub fn Lessons.count(edit self, text: Corpus, spelled: Set<Word>, words: [Word], change: Int) {
+  var previous: Int? = none
+  for seen in words {
+    id = @entries.position(seen) else @add_word(seen, text.count(seen) > 0 or spelled.has(seen))
+    @count_pair(text, previous, id, change)
+    previous = id
   }
-
-  lessons
 }
 
 // Returns the word's id.
-fn Lessons.count_word(edit self, text: Corpus, place: Place, seen: Word) -> Int {
-  id = @entries.position_or_insert(seen, Entry {})
-  @entries.value_at(id).uses += 1
-  @word_count += 1
-  match place {
-    :opening => @count_pair(text, none, id)
-    :after(previous) => @count_pair(text, previous, id)
-    :interrupted => {}
-  }
-
-  id
+fn Lessons.add_word(edit self, new: Word, is_known: Bool) -> Int {
+  @entries.position_or_insert(new, Entry { is_known })
 }
 
-fn Lessons.count_pair(edit self, text: Corpus, previous: Int?, next: Int) {
+fn Lessons.count_pair(edit self, text: Corpus, previous: Int?, next: Int, change: Int) {
   edit uses = @pairs.get_or_insert((previous, next), 0)
-  uses += 1
-  is_new_kind = uses == 1 and match previous {
+  was_used = uses > 0
+  uses += change
+  is_first_or_last = was_used != (uses > 0)
+  @entries.value_at(next).uses += change
+  if not @entries.value_at(next).is_known { return }
+
+  is_new_kind = is_first_or_last and match previous {
     some(id) => text.pair(@entries.key_at(id), @entries.key_at(next)).seen == 0
     none => text.pair(none, @entries.key_at(next)).seen == 0
   }
 
-  edit followers = if previous is some(id) { @entries.value_at(id).followers } else { @openers }
-  followers.total += 1
-  if is_new_kind { followers.new_kinds += 1 }
+  @count_follower(previous, change, is_new_kind)
 }
 
-pub fn Lessons.uses(self, wanted: Word) -> Size { @entries.get(wanted)?.uses else 0 }
+fn Lessons.count_follower(edit self, previous: Int?, change: Int, is_new_kind: Bool) {
+  @word_count += change
+  edit followers = if previous is some(id) { @entries.value_at(id).followers } else { @openers }
+  followers.total += change
+  if is_new_kind { followers.new_kinds += change.sign() }
+}
+
+// This is for a word that the text lacks, when she spells it or forgets it.
+pub fn Lessons.set_known(edit self, own: Word, is_known: Bool) {
+  id = @entries.position(own) else return
+  if replace(edit @entries.value_at(id).is_known, is_known) == is_known { return }
+  places = @pairs.filter_map(((previous, next), uses) => {
+    if next == id and uses > 0 { (previous, uses) } else { none }
+  })
+
+  for (previous, uses) in places {
+    @count_follower(previous, if is_known { uses } else { -uses }, is_new_kind: true)
+  }
+}
+
+fn Lessons.id_if_known(self, wanted: Word) -> Int? {
+  id = try @entries.position(wanted)
+  if @entries.value_at(id).is_known { id } else { none }
+}
+
+pub fn Lessons.uses(self, wanted: Word) -> Size {
+  if @id_if_known(wanted) is some(id) { @entries.value_at(id).uses } else { 0 }
+}
 
 // Takes the text's count of a pair, and returns it with her sentences counted in.
 pub fn Lessons.added_to(self, in_text: PairCount, previous: Word?, next: Word) -> PairCount {
-  first = if previous is some(before) {
-    @entries.position(before) else return in_text
-  } else {
-    none
-  }
-
+  first = if previous is some(before) { @id_if_known(before) else return in_text } else { none }
   followers = if first is some(id) { @entries.value_at(id).followers } else { @openers }
-  uses = if @entries.position(next) is some(id) { @pairs.get((first, id)) else 0 } else { 0 }
+  uses = if @id_if_known(next) is some(id) { @pairs.get((first, id)) else 0 } else { 0 }
   PairCount {
     seen: in_text.seen + repeats * uses,
     out_of: in_text.out_of + repeats * followers.total,

@@ -12,26 +12,29 @@ const spelled_count = 3
 pub type Lexicon {
   corpus: Frozen<Corpus>,
   pub readonly spelled: Set<Word> = Set(),
-  new_count: Size = 0,                             // how many of those the text lacks
-  pub readonly studied: Frozen<List<List<Word>>>,  // the words of each sentence that teaches
+  new_count: Size = 0,  // how many of those the text lacks
   lessons: Frozen<Lessons>,
 }
   // So the odds depend on which words are hers now, and not on any that she has forgotten.
   claim @new_count == @spelled.keys().count(own => @corpus.value.count(own) == 0)
 
 pub fn Lexicon.new(take learned: Corpus) -> Lexicon {
-  Lexicon {
-    lessons: Frozen.of(Lessons.of(learned, Set(), [])),
-    studied: Frozen.of([]),
-    corpus: Frozen.of(learned),
-  }
+  Lexicon { corpus: Frozen.of(learned), lessons: Frozen.of(Lessons.new()) }
 }
 
-// Learns from these sentences, in place of those that it was given before. The lessons are always
-// worked out afresh, so nothing is left of a sentence that no longer teaches.
-pub fn Lexicon.study(edit self, take sentences: List<List<Word>>) {
-  @lessons = Frozen.of(Lessons.of(@corpus.value, @spelled, sentences))
-  @studied = Frozen.of(sentences)
+// Learns from these sentences, in place of any that it has learned from before.
+pub fn Lexicon.study(edit self, sentences: [List<Word>]) {
+  var fresh = Lessons.new()
+  for words in sentences { fresh.count(@corpus.value, @spelled, words, 1) }
+  @lessons = Frozen.of(fresh)
+}
+
+// Takes back what one sentence taught, and learns what it teaches now. Either may be nothing.
+pub fn Lexicon.replace_lesson(edit self, was: [Word], now: [Word]) {
+  var changed = @lessons.value
+  changed.count(@corpus.value, @spelled, was, -1)
+  changed.count(@corpus.value, @spelled, now, 1)
+  @lessons = Frozen.of(changed)
 }
 
 // Adds a word that she spelled out. It's remembered even if this text has it, as the next may not.
@@ -39,9 +42,12 @@ pub fn Lexicon.learn(edit self, new: Word) {
   claim @knows(new)
   claim every other: Word { other == new or @count(other) == (old self).count(other) }
 
-  if not @knows(new) { @new_count += 1 }
+  if not @knows(new) {
+    @new_count += 1
+    @lessons.edit_value(each => each.set_known(new, true))
+  }
+
   @spelled.add(new)
-  @lessons = Frozen.of(Lessons.of(@corpus.value, @spelled, @studied.value))
 }
 
 // Takes back a word that she spelled. The others keep their order, which settles ties.
@@ -53,9 +59,12 @@ pub fn Lexicon.forget(edit self, own: Word) {
   claim @count(own) == (old @corpus).value.count(own)
   claim every other: Word { other == own or @count(other) == (old self).count(other) }
 
-  if @spelled.has(own) and @corpus.value.count(own) == 0 { @new_count -= 1 }
+  if @spelled.has(own) and @corpus.value.count(own) == 0 {
+    @new_count -= 1
+    @lessons.edit_value(each => each.set_known(own, false))
+  }
+
   @spelled.retain(other => other != own)
-  @lessons = Frozen.of(Lessons.of(@corpus.value, @spelled, @studied.value))
 }
 
 // Returns how often a word was seen, apart from in her sentences, which can't make it known.

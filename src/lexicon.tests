@@ -125,7 +125,13 @@ test "her sentences have no say in a guess" {
 }
 
 type Written = good | home | gone | hood | hoof | go | a | b | c
-type Lesson = spell(Written) | forget(Written) | study(List<List<Written>>)
+
+type Lesson =
+  | spell(Written)
+  | forget(Written)
+  | study(List<List<Written>>)
+  | teach(List<Written>)
+  | take_back(u8)
 
 test "whatever came before, the offers and the odds are the model's for what teaches now" (
   pieces: List<Piece>,
@@ -145,6 +151,14 @@ test "whatever came before, the offers and the odds are the model's for what tea
       :study(sentences) => {
         known.study(sentences.map(words => words.map(each => word_for(each.name))))
         odds.teaching = sentences.map(words => words.map(each => copy each.name))
+      }
+      :teach(words) => {
+        known.replace_lesson([], words.map(each => word_for(each.name)))
+        odds.teaching.push(words.map(each => copy each.name))
+      }
+      :take_back(choice) => if not odds.teaching.is_empty() {
+        words = odds.teaching.remove(choice % odds.teaching.size)
+        known.replace_lesson(words.map(each => word_for(each)), [])
       }
     }
   }

@@ -76,11 +76,6 @@ pub fn Notepad.text(self) -> Text {
   @sentences.filter(each => not each.slots.is_empty()).map(each => each.text()).join("\n")
 }
 
-// Returns the words of each sentence that teaches.
-pub fn Notepad.teaching(self) -> List<List<Word>> {
-  @sentences.filter_map(each => if each.teaches() { each.words() } else { none })
-}
-
 // Fails with a Refusal if the command doesn't apply where the cursor is.
 pub fn Notepad.obey(edit self, known: Lexicon, command: Command) {
   // No sentence is lost, and only the one with the cursor can change.
@@ -144,7 +139,9 @@ pub fn Notepad.reread(edit self, known: Lexicon) {
   claim every line, before in old @sentences { is_reread(before, @sentences[line]) }
   claim promises.shows_likeliest(known, self)
 
-  @sentences = @sentences.map(each => reread_unless_ended(known, each))
+  for edit each in @sentences {
+    if each.mark is none { each.reopen(known) }
+  }
 }
 
 spec fn is_reread(before: Sentence, after: Sentence) -> Bool {
@@ -153,15 +150,6 @@ spec fn is_reread(before: Sentence, after: Sentence) -> Bool {
     and after.is_aside == before.is_aside
     and after.slots.size == before.slots.size
     and every at in 0..before.slots.size { sentence.is_kept(before.slots[at], after.slots[at]) }
-}
-
-fn reread_unless_ended(known: Lexicon, before: Sentence) -> Sentence {
-  claim is_reread(before, result)
-  claim result.mark is not none or sentence.is_likeliest(known, result.slots)
-
-  var after = before
-  if after.mark is none { after.reopen(known) }
-  after
 }
 
 fn Notepad.revise_focus(edit self, known: Lexicon, revision: Revision) {

@@ -71,7 +71,10 @@ pub fn Sentence.restore(take slots: List<Slot>, mark: Mark?, is_aside: Bool) -> 
 
 pub fn Sentence.words(self) -> List<Word> { @slots.map(slot => slot.word) }
 
-pub fn Sentence.teaches(self) -> Bool { @mark is not none and not @is_aside }
+// Returns the words that this sentence teaches, which are none unless it has ended and isn't aside.
+pub fn Sentence.lesson(self) -> List<Word> {
+  if @mark is none or @is_aside { [] } else { @words() }
+}
 
 // Returns the words as they're written, with a capital at the start and the mark at the end.
 pub fn written(words: [Word], mark: Mark?) -> List<Text> {
