@@ -36,6 +36,9 @@ pub type App {
   // Every unfinished sentence shows its likeliest reading.
   claim shows_likeliest(@known, @pad)
 
+  // The lexicon has learned from the sentences that teach now, once each, and from no others.
+  claim @known.has_studied(@pad.lessons())
+
   // The rivals under "This sentence" are never out of date.
   claim @rivals == rivals.funniest(@known, @pad.current())
   claim every rival in @rivals { rivals.is_rival_to(rival, @pad.current()) }
@@ -70,13 +73,14 @@ pub fn App.new(take known: Lexicon) -> App { App.restore(known, Notepad.new(), A
 // The text may not be the one that the notes were written with, so they're read again.
 pub fn App.restore(take known: Lexicon, take pad: Notepad, take book: Album) -> App {
   claim result.album == book
+  claim promises.knows_the_same(old known, result.known)
   claim keeps_ended(old pad, result.pad, may_reopen: false)
   claim keeps_pins(old pad, result.pad, may_repin: false)
   claim keeps_keys(old pad, result.pad, may_type: false)
   claim keeps_open(old pad, result.pad, may_end: false)
   claim promises.keeps_aside(old pad, result.pad, may_toggle: false)
 
-  known.study(pad.sentences.map(each => each.lesson()))
+  known.study(pad.lessons())
   pad.reread(known)
   App { rivals: rivals.funniest(known, pad.current()), known, pad, album: book }
 }
@@ -93,6 +97,14 @@ pub fn App.obey(edit self, command: Command) {
   spec was = (old @pad).current()
   claim if command is :end(mark) and was.mark is none and was.slots.size > 0 {
     @pad.sentences[old @pad.line].slots == was.slots and @pad.sentences[old @pad.line].mark == mark
+  }
+
+  // Setting aside always works on a sentence that has words, and leaves them and the cursor alone.
+  claim if command is :toggle_aside {
+    @pad.line == old @pad.line
+      and @pad.spot == old @pad.spot
+      and @pad.current().is_aside == (not was.is_aside and was.slots.size > 0)
+      and @pad.current().slots == was.slots
   }
 
   line = @pad.line
@@ -112,6 +124,14 @@ pub fn App.obey(edit self, command: Command) {
     @known.replace_lesson(taught, lesson)
     @pad.reread(@known)
   }
+
+  proof lexicon.replacing_is_studying(
+    old @known,
+    @known,
+    (old @pad).lessons(),
+    @pad.lessons(),
+    line,
+  )
 
   @rivals = rivals.funniest(@known, @pad.current())
   @feedback.flickers = flickers(before, @pad)

@@ -100,6 +100,11 @@ fn respond(edit state: App, key: tui.Key) {
     },
   )
 
+  // Only spelling and forgetting change which words are known, so learning never does.
+  claim (was.mode is :spelling(_) and key is :enter)
+    or (was.mode is :writing and key is :delete)
+    or promises.knows_the_same(was.known, state.known)
+
   match state.mode {
     :writing => while_writing(edit state, key)
     :spelling(_) => while_spelling(edit state, key)

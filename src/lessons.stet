@@ -23,13 +23,71 @@ pub type Lessons {
   openers: Followers = Followers {},
   pub readonly word_count: Size = 0,  // of known words
 }
+  claim every (previous, next), _ in @pairs {
+    next < @entries.size and (previous else 0) < @entries.size
+  }
+
+// How often a word has been counted, whether or not it's known.
+pub spec fn Lessons.times_used(self, wanted: Word) -> Int { @entries.get(wanted)?.uses else 0 }
+
+pub spec fn Lessons.times_paired(self, previous: Word?, next: Word) -> Int {
+  second = @entries.position(next) else return 0
+  some(before) = previous else return @pairs.get((none, second)) else 0
+  first = @entries.position(before) else return 0
+  @pairs.get((first, second)) else 0
+}
+
+// The words that are taken to be known are just those that are.
+pub spec fn Lessons.agrees_with(self, text: Corpus, spelled: Set<Word>) -> Bool {
+  every each, entry in @entries {
+    entry.is_known == (text.count(each) > 0 or spelled.has(each))
+  }
+}
+
+pub spec fn uses_in(words: [Word], wanted: Word) -> Int { words.count(each => each == wanted) }
+
+// How often `next` comes just after `previous`, or first if that's none.
+pub spec fn pairs_in(words: [Word], previous: Word?, next: Word) -> Int {
+  last = words.last() else return 0
+  earlier = words[..words.size - 1]
+  pairs_in(earlier, previous, next)
+    + if earlier.last() == previous and last == next { 1 } else { 0 }
+}
 
 pub fn Lessons.new() -> Lessons { Lessons {} }
 
 // Counts a sentence in if `change` is 1, and takes it back out if it's -1.
 pub fn Lessons.count(edit self, text: Corpus, spelled: Set<Word>, words: [Word], change: Int) {
+  claim every each: Word {
+    @times_used(each) == (old self).times_used(each) + change * uses_in(words, each)
+  }
+
+  claim every before: Word?, next: Word {
+    @times_paired(before, next)
+      == (old self).times_paired(before, next) + change * pairs_in(words, before, next)
+  }
+
+  claim if (old self).agrees_with(text, spelled) { @agrees_with(text, spelled) }
+
   var previous: Int? = none
-  for seen in words {
+  for at, seen in words {
+    invariant if words[..at].last() is some(last) {
+      previous is not none and previous == @entries.position(last)
+    } else {
+      previous is none
+    }
+
+    invariant every each: Word {
+      @times_used(each) == (old self).times_used(each) + change * uses_in(words[..at], each)
+    }
+
+    invariant every before: Word?, next: Word {
+      @times_paired(before, next)
+        == (old self).times_paired(before, next) + change * pairs_in(words[..at], before, next)
+    }
+
+    invariant if (old self).agrees_with(text, spelled) { @agrees_with(text, spelled) }
+
     id = @entries.position(seen) else @add_word(seen, text.count(seen) > 0 or spelled.has(seen))
     @count_pair(text, previous, id, change)
     previous = id
@@ -42,6 +100,8 @@ fn Lessons.add_word(edit self, new: Word, is_known: Bool) -> Int {
 }
 
 fn Lessons.count_pair(edit self, text: Corpus, previous: Int?, next: Int, change: Int) {
+  proved require (previous else 0) < @entries.size
+
   edit uses = @pairs.get_or_insert((previous, next), 0)
   was_used = uses > 0
   uses += change
@@ -57,7 +117,20 @@ fn Lessons.count_pair(edit self, text: Corpus, previous: Int?, next: Int, change
   @count_follower(previous, change, is_new_kind)
 }
 
+spec fn has_same_counts(before: Lessons, after: Lessons) -> Bool {
+  after.pairs == before.pairs
+    and (every each: Word {
+      after.entries.position(each) == before.entries.position(each)
+    })
+    and every each: Word {
+      after.entries.get(each)?.uses == before.entries.get(each)?.uses
+        and after.entries.get(each)?.is_known == before.entries.get(each)?.is_known
+    }
+}
+
 fn Lessons.count_follower(edit self, previous: Int?, change: Int, is_new_kind: Bool) {
+  claim has_same_counts(old self, self)
+
   @word_count += change
   edit followers = if previous is some(id) { @entries.value_at(id).followers } else { @openers }
   followers.total += change
@@ -66,13 +139,30 @@ fn Lessons.count_follower(edit self, previous: Int?, change: Int, is_new_kind: B
 
 // This is for a word that the text lacks, when she spells it or forgets it.
 pub fn Lessons.set_known(edit self, own: Word, is_known: Bool) {
+  claim every each: Word {
+    @entries.get(each)?.is_known
+      == if each == own and (old @entries).has(own) {
+        is_known
+      } else {
+        (old @entries).get(each)?.is_known
+      }
+  }
+
+  claim every each: Word { @times_used(each) == (old self).times_used(each) }
+  claim every previous: Word?, next: Word {
+    @times_paired(previous, next) == (old self).times_paired(previous, next)
+  }
+
   id = @entries.position(own) else return
   if replace(edit @entries.value_at(id).is_known, is_known) == is_known { return }
   places = @pairs.filter_map(((previous, next), uses) => {
     if next == id and uses > 0 { (previous, uses) } else { none }
   })
 
+  spec before = self
   for (previous, uses) in places {
+    invariant has_same_counts(before, self)
+
     @count_follower(previous, if is_known { uses } else { -uses }, is_new_kind: true)
   }
 }

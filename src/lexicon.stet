@@ -1,7 +1,7 @@
 // The words that the notepad offers, and how surprising each is where it stands.
-import ./corpus { Corpus }
+import ./corpus { Corpus, PairCount }
 import ./keypad { Key, Letter, key_of }
-import ./lessons { Lessons, repeats }
+import ./lessons { Lessons, pairs_in, repeats, uses_in }
 import ./search { Cost }
 import ./word { Word, matches }
 
@@ -18,12 +18,38 @@ pub type Lexicon {
   // So the odds depend on which words are hers now, and not on any that she has forgotten.
   claim @new_count == @spelled.keys().count(own => @corpus.value.count(own) == 0)
 
+  // A word teaches just while it's known.
+  claim @lessons.value.agrees_with(@corpus.value, @spelled)
+
 pub fn Lexicon.new(take learned: Corpus) -> Lexicon {
   Lexicon { corpus: Frozen.of(learned), lessons: Frozen.of(Lessons.new()) }
 }
 
+// Each word and each pair has been counted as often as these sentences have it.
+pub spec fn Lexicon.has_studied(self, sentences: [List<Word>]) -> Bool {
+  opaque
+
+  counted = @lessons.value
+  (every each: Word {
+    counted.times_used(each) == sentences.sum(words => uses_in(words, each))
+  })
+    and every previous: Word?, next: Word {
+      counted.times_paired(previous, next)
+        == sentences.sum(words => pairs_in(words, previous, next))
+    }
+}
+
+// Whatever had been studied still has.
+spec fn keeps_lessons(before: Lexicon, after: Lexicon) -> Bool {
+  every sentences: List<List<Word>> {
+    if before.has_studied(sentences) { after.has_studied(sentences) }
+  }
+}
+
 // Learns from these sentences, in place of any that it has learned from before.
 pub fn Lexicon.study(edit self, sentences: [List<Word>]) {
+  claim @has_studied(sentences)
+
   var fresh = Lessons.new()
   for words in sentences { fresh.count(@corpus.value, @spelled, words, 1) }
   @lessons = Frozen.of(fresh)
@@ -31,16 +57,50 @@ pub fn Lexicon.study(edit self, sentences: [List<Word>]) {
 
 // Takes back what one sentence taught, and learns what it teaches now. Either may be nothing.
 pub fn Lexicon.replace_lesson(edit self, was: [Word], now: [Word]) {
+  claim has_replaced(old self, self, was, now)
+
   var changed = @lessons.value
   changed.count(@corpus.value, @spelled, was, -1)
   changed.count(@corpus.value, @spelled, now, 1)
   @lessons = Frozen.of(changed)
 }
 
+spec fn has_replaced(before: Lexicon, after: Lexicon, was: [Word], now: [Word]) -> Bool {
+  (earlier, later) = (before.lessons.value, after.lessons.value)
+  (every each: Word {
+    later.times_used(each) == earlier.times_used(each) - uses_in(was, each) + uses_in(now, each)
+  })
+    and every previous: Word?, next: Word {
+      later.times_paired(previous, next)
+        == earlier.times_paired(previous, next)
+          - pairs_in(was, previous, next)
+          + pairs_in(now, previous, next)
+    }
+}
+
+// Replacing one sentence's lesson comes to the same as studying them all afresh. A sentence that
+// teaches nothing may have been added at the end.
+pub proof fn replacing_is_studying(
+  before: Lexicon,
+  after: Lexicon,
+  were: [List<Word>],
+  are: [List<Word>],
+  line: Int,
+) {
+  require before.has_studied(were), 0 <= line < were.size <= are.size <= were.size + 1
+  require every other in 0..were.size { other == line or are[other] == were[other] }
+  require are.size == were.size or are[were.size].is_empty()
+  require has_replaced(before, after, were[line], are[line])
+  claim after.has_studied(are)
+
+  prove are == were.with_item_at(line, are[line]) + are[were.size..]
+}
+
 // Adds a word that she spelled out. It's remembered even if this text has it, as the next may not.
 pub fn Lexicon.learn(edit self, new: Word) {
   claim @knows(new)
   claim every other: Word { other == new or @count(other) == (old self).count(other) }
+  claim keeps_lessons(old self, self)
 
   if not @knows(new) {
     @new_count += 1
@@ -58,6 +118,7 @@ pub fn Lexicon.forget(edit self, own: Word) {
 
   claim @count(own) == (old @corpus).value.count(own)
   claim every other: Word { other == own or @count(other) == (old self).count(other) }
+  claim keeps_lessons(old self, self)
 
   if @spelled.has(own) and @corpus.value.count(own) == 0 {
     @new_count -= 1
@@ -76,7 +137,11 @@ pub fn Lexicon.count(self, wanted: Word) -> Size {
 pub fn Lexicon.knows(self, wanted: Word) -> Bool { @count(wanted) > 0 }
 
 // Returns how many times the sentences that teach use a word, or 0 if it isn't known.
-pub fn Lexicon.uses(self, wanted: Word) -> Size { @lessons.value.uses(wanted) }
+pub fn Lexicon.uses(self, wanted: Word) -> Size {
+  claim result == if @knows(wanted) { @lessons.value.times_used(wanted) } else { 0 }
+
+  @lessons.value.uses(wanted)
+}
 
 fn Lexicon.count_with_lessons(self, wanted: Word) -> Size {
   @count(wanted) + repeats * @uses(wanted)
@@ -122,9 +187,19 @@ fn letter_for(key: Key, hint: Letter?) -> Letter {
 // The chance is Witten and Bell's: the more different words have followed `previous`, the more is
 // left for a pair that was never seen.
 pub fn Lexicon.surprise(self, previous: Word?, next: Word) -> Cost {
-  pair = @lessons.value.added_to(@corpus.value.pair(previous, next), previous, next)
+  pair = @pair(previous, next)
   if pair.out_of == 0 { return surprise_of(@chance(next)) }
   surprise_of((F64(pair.seen) + F64(pair.kinds) * @chance(next)) / F64(pair.out_of + pair.kinds))
+}
+
+fn Lexicon.pair(self, previous: Word?, next: Word) -> PairCount {
+  // Each use of two known words counts three times, and a use of any other not at all.
+  spec are_known = @knows(next) and if previous is some(first) { @knows(first) }
+  claim result.seen
+    == @corpus.value.pair(previous, next).seen
+      + if are_known { 3 * @lessons.value.times_paired(previous, next) } else { 0 }
+
+  @lessons.value.added_to(@corpus.value.pair(previous, next), previous, next)
 }
 
 // Returns how much less surprising `next` is after `previous` than it is by itself.

@@ -76,10 +76,15 @@ pub fn Notepad.text(self) -> Text {
   @sentences.filter(each => not each.slots.is_empty()).map(each => each.text()).join("\n")
 }
 
+// Returns what each sentence teaches.
+pub fn Notepad.lessons(self) -> List<List<Word>> { @sentences.map(each => each.lesson()) }
+
 // Fails with a Refusal if the command doesn't apply where the cursor is.
 pub fn Notepad.obey(edit self, known: Lexicon, command: Command) {
   // No sentence is lost, and only the one with the cursor can change.
   claim @sentences.size >= (old @sentences).size
+  claim @sentences.size == (old @sentences).size
+    or @sentences[(old @sentences).size..] == [Sentence.new()]
   claim every other in 0..(old @sentences).size {
     other == old @line or @sentences[other] == (old @sentences)[other]
   }
@@ -138,6 +143,7 @@ pub fn Notepad.reread(edit self, known: Lexicon) {
   claim @sentences.size == (old @sentences).size
   claim every line, before in old @sentences { is_reread(before, @sentences[line]) }
   claim promises.shows_likeliest(known, self)
+  claim @lessons() == (old self).lessons()
 
   for edit each in @sentences {
     if each.mark is none { each.reopen(known) }
