@@ -1,6 +1,6 @@
 # Eight Key Notepad
 
-A toy notepad that's typed on eight keys, each of which stands for several letters. It learns words and word pairs from a text, and shows the likeliest reading of your whole unfinished sentence, so earlier words flicker into sense as you go on. `4663` is "Good", until ` 47` makes it "Home is". A side pane collects the funniest things that you might have meant.
+A toy notepad that's typed on eight keys, each of which stands for several letters. It learns words and word pairs from a text and from the sentences that you end, and shows the likeliest reading of your whole unfinished sentence, so earlier words flicker into sense as you go on. `4663` is "Good", until ` 47` makes it "Home is". A side pane collects the funniest things that you might have meant.
 
     ╭ Eight Key Notepad ───────────────────────────╮╭ Rivals ──────────────────────╮
     │ We went to the pub for a pint.               ││ This sentence                │
@@ -24,7 +24,7 @@ Your notes, your own words and your rivals are saved as you write, in notepad.js
 |-|-|
 | `2` to `9` | abc, def, ghi, jkl, mno, pqrs, tuv and wxyz. Typing a letter just presses the key that it's on |
 | Space or `0` | Starts the next word |
-| `.` or `1`, `!`, `?` | Ends the sentence, which freezes it |
+| `.` or `1`, `!`, `?` | Ends the sentence, which freezes it and learns from it |
 | Backspace or Ctrl-H | Takes back a key |
 | ← →, Page Up, Page Down | Goes back and forth by words, or by sentences |
 | Home, End | Goes to the start of the sentence, or the end of the notes |
@@ -32,6 +32,7 @@ Your notes, your own words and your rivals are saved as you write, in notepad.js
 | Enter | Pins or unpins the word. In an ended sentence, reopens it |
 | `*` or `#` | Spells out the word. Press a letter's key until it's right, Space for the next letter, and Enter to learn the word |
 | Delete | Forgets the word, if it's one that you spelled. It stays wherever it's pinned, in ended sentences, and in collected and kept rivals |
+| `-` | Sets the sentence aside, so that it teaches nothing, or brings it back |
 | Tab | Goes to the rivals and back. There, Enter keeps one and Backspace lets it go |
 | Esc | Quits |
 
@@ -39,26 +40,38 @@ A word is cyan while it can still change, magenta when it just has, yellow and u
 
 The keys type only the letters a to z, and accents in the text are ignored. A word with any other letter, such as ß, æ or ø, is passed over, so it's never offered.
 
+## Learning from your sentences
+Each sentence that you end counts as if it stood in the text three more times: its words, its pairs and the word that it opens with. Fix "Fear sam" to "Dear sam" and end it, and the same keys read "Dear sam" from then on. The readings show how many times your sentences use a word, as in `dear ×2`. Words that you spelled and the text lacks come first there, and then the others, commonest first.
+
+Only words that the text has, or that you've spelled and not forgotten, are learned. A guess teaches nothing, even if it's pinned, and the words on either side of it aren't a pair. If you spell it later, it counts from then on.
+
+Reopening a sentence takes back what it taught. To keep a silly sentence without meeting it again, press `-` in it, before or after you end it. It's then shown with `~` before it, and teaches nothing until you press `-` again. That lasts through a restart, unless you erase all its words, and the `~` isn't printed when you quit.
+
 ## What's proved
 These hold after any key, while you're writing, spelling or looking at the rivals.
 
 1. **Words match their keys.** Every word in a sentence, among its readings, being spelled or in one of its rivals has exactly one letter for each of its keys, and that letter is on that key. A collected or kept rival has the keys of the words that were meant, even if it came from the file. Only one of the eight keys or Backspace changes a word's keys, and only at the cursor.
-2. **Every unfinished sentence shows its likeliest reading.** No way of changing its unpinned words to known ones with the same keys has better odds. Every known word is offered for its keys, and an unpinned word is a guess only if there's none. That the known words and the odds of each pair are the text's is only tested.
+2. **Every unfinished sentence shows its likeliest reading.** No way of changing its unpinned words to known ones with the same keys has better odds. Every known word is offered for its keys, and an unpinned word is a guess only if there's none. That the known words and the odds of each pair are those of the text and your sentences is only tested.
 3. **A pinned word stays pinned, in its own place.** Only ↑, ↓ or Enter can change one, and only the one at the cursor. ↑ and ↓ can put a known word in its place, but never a guess. The sentence's rivals leave it alone too.
-4. **An ended sentence stays as it was,** unless you press Enter with the cursor in it. Only `.`, `1`, `!` or `?` ends one, and only the one with the cursor.
+4. **An ended sentence keeps its words, pins and mark,** unless you press Enter with the cursor in it. Only `.`, `1`, `!` or `?` ends one, and only the one with the cursor.
 5. **A kept rival stays,** unless you press Backspace or Delete in the pane, with a rival that has its words selected.
 6. **A word that you spelled stays on offer,** unless you press Delete on it while you're writing. No other word is ever forgotten. Rules 2 to 5 hold for that Delete too, so it changes no pinned word, ended sentence or kept rival.
+7. **Only the sentences that teach now are counted.** Each word and pair of your own is counted exactly as often as it stands in the ended sentences that aren't set aside, however they got that way, and only while its words are known. Turning those counts into odds and into the readings' order is only tested.
+8. **Learning never makes a word known, and never loses one.** Only spelling and Delete change which words are known. Rules 2 to 5 hold for ending, reopening and `-` too.
+9. **Only `-` sets a sentence aside or brings it back,** and only the one with the cursor, though one that loses its last word is no longer aside.
 
 The word that you pin, spell or forget is one that the cursor is on or beside, and a sentence that has words always has one. That it's the earlier of two neighbors is only tested.
 
-In an unfinished sentence, the command to press a key always adds it to the word at the cursor or starts a new word, and the command to end it freezes the very words that were showing. The command to forget always takes the word at the cursor out of your own words. Which key gives which command is only tested.
+In an unfinished sentence, the command to press a key always adds it to the word at the cursor or starts a new word, and the command to end it freezes the very words that were showing. The command to forget always takes the word at the cursor out of your own words. The command to set aside always works on a sentence that has words, and leaves them and the cursor alone. Which key gives which command is only tested.
 
-The rivals under "This sentence" are always those of the cursor's sentence as it is now, and each of their words is the one that you meant or a known one. Starting again from your notes, with any text, keeps rules 1 and 2 and leaves the pins, ended sentences and kept rivals as they were read. Writing the file and reading it back are only tested.
+The rivals under "This sentence" are always those of the cursor's sentence as it is now, and each of their words is the one that you meant or a known one. Starting again from your notes, with any text, keeps rules 1, 2 and 7 and leaves the pins, ended sentences, what's set aside and the kept rivals as they were read. Writing the file and reading it back are only tested.
 
 The proofs start once the terminal library has handed over a key, and stop at the state that the screen is drawn from. They're about calls that return, so they don't rule out a panic. Indexes and sums that aren't proved safe are checked as it runs.
 
 ## What's only tested
 - **From a text to a reading.** Drawn texts are compared with a slow model that shares no code with the program: their words, the odds of their pairs, and the reading around any pins.
-- **That each key does its job.** Rules 3 to 6 only say what a key can't do. Drawn keys are pressed, with saving and loading in between, and each word's keys, the pins, your own words, the rules above and the page's colors are checked after every one. Where the cursor goes, and which reading or letter comes next, are tested by examples.
+- **That each key does its job.** Rules 3 to 6, 8 and 9 only say what a key can't do. Drawn keys are pressed, with saving and loading in between, and each word's keys, the pins, your own words, the rules above and the page's colors are checked after every one. Where the cursor goes, and which reading or letter comes next, are tested by examples.
 - **That a forgotten word leaves no trace.** After drawn spellings and forgettings, the offers, their order and the odds are compared with those of a notepad that never had the word.
-- **The rest:** which guess is shown, which rivals are found and how they rank, that a word comes out as you spell it, the screen, and the file. That includes a kill, a failing disk, another program changing the file, and two copies that save at once.
+- **That the odds depend only on what teaches now.** After drawn lessons, reopenings, spellings and forgettings, the offers, their order and the odds are compared with those of the slow model, which works them out afresh each time. So they are after each drawn key.
+- **Speed.** With 10,000 ended sentences of ten words and a text as long as a novel, a script checks that it starts within a second, and that typing, ending, reopening, `-`, spelling and Delete each take under a tenth of one.
+- **The rest:** which guess is shown, which rivals are found, how they rank and which is collected, that a word comes out as you spell it, the screen, and the file. That includes a kill, a failing disk, another program changing the file, and two copies that save at once.
