@@ -1,7 +1,7 @@
 # Notes
 
 ## Open questions about the spec
-- The cases of the ticket on learning list a reading as `i'm`, but the readings have always shown "I'm". The ticket asks for no change to capitals, so it's still "I'm". Should the readings be all lower case?
+- The ticket on taking a rival says that any rival with the same keys can be taken, but doesn't speak of pins or ended sentences. Rules 3 and 4 outrank it, so a rival that would change a pinned word or an ended sentence is refused. Should taking one count as replacing her pins, or as reopening the sentence?
 
 ## Rules that must always hold
 1. Every word that I'm offered, in my sentence, among its choices or in a rival, matches exactly the keys that I pressed for it.
@@ -15,6 +15,8 @@
 9. The offers and the odds depend only on the text, my spelled words, and the sentences that teach now. How they got that way, or a restart, makes no difference.
 10. Learning never makes a word known, and never loses one.
 11. Learning and setting aside never change a pinned word, the words of an ended sentence, or a kept rival.
+12. A rival is taken whole, or not at all.
+13. Taking a rival never changes the keys that I pressed, or any sentence but the one with the cursor.
 
 ## Other rules
 - The eight keys are a phone's. A letter on a full keyboard presses the key that it's on, and the notepad isn't told which letter it was.
@@ -34,10 +36,14 @@
 - While she's writing, Delete forgets the word that a pin would be for, if she spelled it, even in an ended sentence. From then on the offers and the odds are as if she never had, so it's still offered if the text has it, and she may spell it again. Every unfinished sentence is read again at once, and collected rivals stay as they are. Unpinning forgets nothing.
 - A notice says what Delete forgot, or that only a word that she spelled can be forgotten. The screen names the key while she's on such a word.
 - A key that's pressed on a pinned word starts the next word. In the gap after a word, the readings, pinning, spelling and forgetting are for that word. In the gap before a sentence's first word they're for that one, though one of the eight keys still starts a new word there.
-- The first word of a sentence and "I" get capitals. There are no commas, and a paste is ignored.
+- The first word of a sentence and "I" get capitals, and "I" and "I'm" have theirs in the readings too. There are no commas, and a paste is ignored.
 - Several sentences can be open at once. Ending any of them moves the cursor to the end of the notes.
 - The pane shows up to three rivals to the cursor's sentence. Ending a sentence collects the one that was at the top just before, and the ten funniest of those stay. Those already collected keep their order. Rivals with the same words count as one, so one that's collected again keeps its place, whatever the odds now make of it. A rival only swaps in known words, and never a guess.
 - Collected and kept rivals don't follow later changes to their sentences.
+- In the pane, Space or `0` takes the selected rival's words as the cursor's sentence, and she's back to writing with the cursor where it was. The rival's mark isn't taken, and what's set aside, collected or kept stays as it is.
+- Taking pins the words that change, and leaves her own pins. Any other word is pinned only if the sentence would read otherwise without that pin. A word that's no longer known is taken like any other, and stays unknown.
+- A sentence that already reads as the rival does is left as it is, even if it has ended, and she's back to writing.
+- If a rival can't be taken, she stays on it, and a notice gives the first reason that applies: it has other keys or the sentence has no words, the sentence has ended, or it would change a pinned word.
 - When the notes are loaded, ended sentences teach and unfinished ones are read again, with whichever text was given. In a file from before `-`, nothing is set aside.
 - A file that doesn't hold notes is refused and left alone, and so is one with a rival that doesn't have the keys of the words that were meant.
 - Until she changes her notes, the file isn't touched. From then on, quitting gives exit code 0 only if the file holds them. If another program removes it, it's written again. If another program changes it, it isn't overwritten: she's warned at her next key or when she quits, the notes are printed, and the exit code is 1.
