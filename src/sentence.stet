@@ -32,6 +32,9 @@ pub type Revision = start(Key) | extend(Key) | erase_key | pin(Word) | unpin
 
 pub type Refusal = ended | pinned | no_word | wrong_keys | no_other_reading | not_spelled
 
+// Why a sentence can't be made to read as other words.
+pub type Clash = other_keys | ended | pinned
+
 // Returns the words that a reading may put here.
 pub fn Slot.choices(self, known: Lexicon) -> List<Word> {
   claim result.size > 0 and every choice in result { matches(choice, @keys) }
@@ -208,6 +211,57 @@ fn reread(known: Lexicon, slots: [Slot]) -> List<Slot> {
   }
 
   chosen
+}
+
+// Makes the sentence read as these words, all of them or else none.
+pub fn Sentence.adopt(edit self, known: Lexicon, words: [Word]) {
+  if @slots.is_empty() or words.size != @slots.size { fail Clash.other_keys }
+  for at, slot in @slots {
+    if not words[at].has_keys(slot.keys) { fail Clash.other_keys }
+  }
+
+  if @words() == words { return }
+  if @mark is not none { fail Clash.ended }
+  for at, slot in @slots {
+    if slot.is_pinned and slot.word != words[at] { fail Clash.pinned }
+  }
+
+  @slots = pinned_to_read(known, @slots, words)
+}
+
+// Pins each word that changes, and as many of the others as it takes to hold them in place.
+fn pinned_to_read(known: Lexicon, slots: [Slot], words: [Word]) -> List<Slot> {
+  var held = reread(known, List.filled_by(slots.size, at => {
+    slot = slots[at]
+    Slot { ..slot, word: words[at], is_pinned: slot.is_pinned or slot.word != words[at] }
+  }))
+
+  // A word that was right may have changed to suit the new pins.
+  var extra_pins = List<Size>()
+  while first_stray(held, words) is some(at) {
+    held[at] = Slot { ..slots[at], word: words[at], is_pinned: true }
+    held = reread(known, held)
+    extra_pins.push(at)
+  }
+
+  // A later pin can make an earlier one needless. Taking a pin away never makes another so.
+  for at in extra_pins {
+    var freer = copy held
+    freer[at].is_pinned = false
+    freer = reread(known, freer)
+    if first_stray(freer, words) is none { held = freer }
+  }
+
+  held
+}
+
+// Returns the position of the first slot that doesn't show its word.
+fn first_stray(slots: [Slot], words: [Word]) -> Size? {
+  for at, slot in slots {
+    if slot.word != words[at] { return at }
+  }
+
+  none
 }
 
 // Freezes the reading that's showing.

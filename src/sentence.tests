@@ -94,3 +94,84 @@ test "with any text and any pins, the reading is the model's likeliest" (seed: u
     typed.revise(known, at, :pin(word_for(meant[at])))
   }
 }
+
+fn words_for(text: Str) -> List<Word> { text.words().map(each => word_for(each)) }
+
+fn Sentence.pins(self) -> Text {
+  helpers.text_of(@slots.filter(slot => slot.is_pinned).map(slot => slot.word))
+}
+
+// Returns what's pinned once the likeliest reading, "go home soon", has adopted these words.
+fn pins_to_adopt(words: Str) -> Text {
+  known = lexicon_of("Go home soon. Go home soon. In good room.")
+  var typed = sentence_for(known, "46 4663 7666")
+  typed.adopt(known, words_for(words)) catch _ { panic("they have the same keys") }
+  expect typed.words() == words_for(words)
+  typed.pins()
+}
+
+test pins_to_adopt {
+  "go home soon" => ""
+  "in good room" => "in good room"
+  "go good soon" => "go good soon"  // Both neighbors would change to suit "good".
+  "in home soon" => "in home"       // Pinning "home" holds "soon" too.
+  "go home room" => "go room"       // Pinning "go" holds "home" too.
+  "go hoof soon" => "hoof"          // The text lacks it.
+}
+
+test "a pin that a later one makes needless is taken away again" {
+  // With "room" pinned it reads "in good room", and with "go" pinned too, "go good room".
+  known = lexicon_of("Go home soon. ".repeat(9) + "In good room. ".repeat(6) + "Go good room.")
+  var typed = sentence_for(known, "46 4663 7666")
+  typed.adopt(known, words_for("go home room"))
+  expect typed.text() == "Go home room" and typed.pins() == "home room"
+}
+
+test "words that can't all be adopted change nothing" {
+  known = small_lexicon()
+  var typed = sentence_for(known, "228 47 4663"), empty = Sentence.new()
+  typed.revise(known, 2, :pin(word_for("home")))
+  before = typed
+  other_keys = each("", "bat is", "bat is home in", "bat in home", "bati s home")
+  expect typed.adopt(known, words_for(other_keys)) fails :other_keys
+  expect empty.adopt(known, words_for(other_keys)) fails :other_keys
+  expect typed.adopt(known, words_for("bat is gone")) fails :pinned
+  expect typed == before
+
+  typed.end(:period)
+  expect typed.adopt(known, words_for("bat is home")) fails :ended
+  typed.adopt(known, words_for("cat is home"))
+  expect typed == Sentence { ..before, mark: :period }
+}
+
+test "with any text and any pins, adopted words stay, with no needless pin" (seed: u64) {
+  var rng = random.new(seed)
+  pieces = model.draw_pieces(edit rng)
+  known = lexicon_of(model.prose_of(pieces))
+  twins = ["good home gone hoof", "go in", "well we'll", "a b", "zzz yyy"]
+  choices = List.filled_by(1 + rng.below(6), _ => words_for(twins[rng.below(twins.size)]))
+  var typed = sentence_for(known, choices.map(column => keypad.digits(column[0].keys())).join(" "))
+  for at, column in choices {
+    if rng.below(6) == 0 {
+      typed.revise(known, at, :pin(column[rng.below(column.size)]))
+    }
+  }
+
+  var wanted = List<Word>()
+  for at, slot in typed.slots {
+    stays = slot.is_pinned or rng.below(2) == 0
+    wanted.push(if stays { slot.word } else { choices[at][rng.below(choices[at].size)] })
+  }
+
+  before = typed
+  typed.adopt(known, wanted)
+  expect typed.words() == wanted
+  expect Odds.of(pieces)
+    .is_likeliest(typed.slots.map(slot => (slot.word.text().lower_ascii(), slot.is_pinned)))
+  for at, was in before.slots {
+    var freer = copy typed
+    freer.revise(known, at, :unpin)
+    expect typed.slots[at].is_pinned
+      == (was.is_pinned or was.word != wanted[at] or freer.words() != wanted)
+  }
+}
