@@ -5,7 +5,7 @@ import ./lexicon { Lexicon }
 import ./notepad { Command, Notepad }
 import ./promises { keeps_ended, keeps_keys, keeps_open, keeps_pins, keeps_rivals, shows_likeliest }
 import ./rivals { Rival }
-import ./sentence { Refusal, Slot }
+import ./sentence { Clash, Refusal, Slot }
 import ./spelling { NotOnKey, Spelling }
 import ./word { Word }
 
@@ -50,7 +50,7 @@ pub type App {
   }
 
   claim every method except [obey] { promises.keeps_aside(old @pad, @pad, may_toggle: false) }
-  claim every method except [obey, toggle, pin_another, finish_spelling, forget] {
+  claim every method except [obey, toggle, pin_another, finish_spelling, forget, take_selected] {
     @pad == old @pad
   }
   claim every method except [keep_selected, let_go_of_selected] { @album.kept == old @album.kept }
@@ -278,6 +278,7 @@ pub fn App.keep_selected(edit self) {
   claim if (old self).selected_rival() is some(rival) { @album.has_kept(rival) }
 
   if @selected_rival() is some(rival) { @album.keep(rival) }
+  @feedback = Feedback {}
 }
 
 pub fn App.let_go_of_selected(edit self) {
@@ -286,6 +287,25 @@ pub fn App.let_go_of_selected(edit self) {
 
   if @selected_rival() is some(rival) { @album.let_go(rival) }
   @browse(0)
+}
+
+// Makes the cursor's sentence read as the selected rival does, and goes back to writing.
+pub fn App.take_selected(edit self) {
+  rival = @selected_rival() else return
+  @pad.adopt(@known, rival.words) catch clash {
+    @feedback = Feedback { notice: explain_clash(clash) }
+    return
+  }
+
+  @rivals = rivals.funniest(@known, @pad.current())
+  @resume_writing()
+}
+
+// She's in the pane when she reads these, where Enter would keep the rival.
+table explain_clash(clash: Clash) -> Str {
+  :other_keys => "This rival has other keys than your sentence."
+  :ended      => "This sentence has ended. After Tab, Enter reopens it."
+  :pinned     => "This rival would change a pinned word. Unpin that word first."
 }
 
 fn App.refuse(edit self, refusal: Refusal) { @feedback = Feedback { notice: explain(refusal) } }

@@ -153,6 +153,7 @@ fn while_browsing(edit state: App, key: tui.Key) {
   match key {
     :down => state.browse(1)
     :up => state.browse(-1)
+    :char(' ' | '0') => state.take_selected()
     :enter => state.keep_selected()
     :delete | :backspace => state.let_go_of_selected()
     :tab | :escape => state.resume_writing()

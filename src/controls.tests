@@ -62,6 +62,10 @@ fn Expected.follow(edit self, key: tui.Key, before: App, after: App) {
     }
     :browsing(at) => {
       selected = phrase(before.pane_entries()[at].1.words)
+      if key is :char(' ' | '0') {
+        take_rival(edit @lines[before.pad.line], selected, before, after)
+      }
+
       if key is :enter { @kept.push_unique(selected) }
       if key is :backspace | :delete { @kept.retain(each => each != selected) }
     }
@@ -117,6 +121,42 @@ fn write(edit line: Line, key: tui.Key, odds: Odds, before: App, after: App) {
       chosen.text = plain(after.pad.current().slots[focus].word)
     }
     else => {}
+  }
+}
+
+// Returns a part of the notice that says why this rival can't be taken, or "" if it can.
+fn why_not_taken(line: Line, wanted: [Text]) -> Str {
+  keys = line.words.map(each => copy each.digits)
+  if keys.is_empty() or keys != wanted.map(each => digits_of(each)) { return "other keys" }
+  for at, each in line.words {
+    if each.text == wanted[at] { continue }
+    if not line.mark.is_empty() { return "has ended" }
+    if each.is_pinned { return "pinned word" }
+  }
+
+  ""
+}
+
+// Rules 12 and 13. A word that doesn't change gains a pin only if unpinning it spoils the reading.
+fn take_rival(edit line: Line, rival: Str, before: App, after: App) {
+  expect after.pad.line == before.pad.line and after.pad.spot == before.pad.spot
+  wanted = rival.words().map(each => copy each)
+  reason = why_not_taken(line, wanted)
+  if not reason.is_empty() {
+    expect after.pad == before.pad and after.mode == before.mode
+    expect after.feedback.notice.contains(reason)
+    return
+  }
+
+  expect after.mode is :writing and after.feedback.notice.is_empty()
+  expect phrase(after.pad.current().words()) == rival
+  if not line.mark.is_empty() { return }
+  for at, text in wanted {
+    var freer = copy after.pad.current()
+    freer.revise(after.known, at, :unpin)
+    edit each = line.words[at]
+    each.is_pinned = each.is_pinned or each.text != text or phrase(freer.words()) != rival
+    each.text = text
   }
 }
 
@@ -241,6 +281,16 @@ fn draw_keys(edit rng: Rng, state: App) -> List<tui.Key> {
       and state.known.spelled.has(slot.word)
       and rng.below(4) == 0 {
     return [:delete]
+  }
+
+  // In the pane she often takes a rival, or keeps one to try later.
+  if state.mode is :browsing(_) and rng.below(2) == 0 {
+    tries: List<List<tui.Key>> = [
+      [:char('0')],
+      [:down, :down, :down, :char(' ')],
+      [:enter, :char(' ')],
+    ]
+    return tries[rng.below(tries.size)]
   }
 
   runs = ["4663 ", "4663", "46 ", "9355 ", "2 ", "2", "6", " ", ".", "?", "-", "*", "*44", "* '"]

@@ -81,6 +81,12 @@ test "setting aside is saved, even if she does nothing else, and isn't printed" 
   expect run_typing("69 228") == 0 and Stdout.out.ends_with("\x1b[?1049lMy bat.\nMy cat\n")
 }
 
+test "taking a rival is saved, even if she does nothing else" {
+  expect run_typing("4663") == 0
+  expect run_typing("\t ") == 0
+  expect run_typing("47") == 0 and Stdout.out.ends_with("Gone is\n")
+}
+
 test "a file from before sentences could be set aside teaches, and loading leaves it alone" {
   notes = `{"sentences":[{"words":[{"text":"my","is_pinned":false},{"text":"bat","is_pinned":true}],"mark":"period"},{"words":[{"text":"my","is_pinned":false},{"text":"cat","is_pinned":false}],"mark":null}],"spelled":[],"collected":[],"kept":[]}`
   Fs.files["notepad.json"] = copy notes.bytes

@@ -138,6 +138,11 @@ pub fn Notepad.obey(edit self, known: Lexicon, command: Command) {
   }
 }
 
+// Makes the cursor's sentence read as these words, or fails with a Clash.
+pub fn Notepad.adopt(edit self, known: Lexicon, words: [Word]) {
+  @sentences[@line].adopt(known, words)
+}
+
 // Reads each unfinished sentence again, for when the odds have changed.
 pub fn Notepad.reread(edit self, known: Lexicon) {
   claim @sentences.size == (old @sentences).size

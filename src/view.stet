@@ -116,7 +116,7 @@ fn keys(state: App) {
 fn help(state: App) {
   if state.mode is :browsing(_) {
     hints([("↑↓", "choose a rival"), ("Enter", "keep it"), ("Backspace", "let it go")])
-    return hints([("Tab", "back to writing")])
+    return hints([("Space", "take it as your sentence"), ("Tab", "back to writing")])
   }
 
   if state.mode is :spelling(draft) {
