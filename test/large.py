@@ -33,9 +33,12 @@ def rival():
 
 ended = [{**sentence(10), "mark": "period"} for _ in range(5_000)]
 kept = [rival() for _ in range(500)]
+long = sentence(500)
+long_words = [word["text"] for word in long["words"]]
+kept.insert(0, {"words": long_words, "meant": long_words, "wit": 0})
 spelled = sorted(set(vocabulary))[:500]
 with open("notepad.json", "w") as file:
-    sentences = ended + [sentence(500)]
+    sentences = ended + [long]
     json.dump({"sentences": sentences, "spelled": spelled + ["cook"], "collected": [], "kept": kept}, file)
 
 keyboard, terminal = pty.openpty()
@@ -49,9 +52,10 @@ while b"Rivals" not in screen:
     screen += os.read(keyboard, 65536)
 ready = time.monotonic()
 
-# She goes back to "cook" and forgets it, and then ends the sentence.
-left, delete = "\x1b[D", "\x1b[3~"
-keys = [*"843 2665 9368 4663", left, left, delete, ".", "\x1b"]
+# The long sentence was read again as it was loaded, so she takes its old words from the bottom of
+# the pane. She types on, goes back to "cook" and forgets it, and then ends the sentence.
+left, down, delete = "\x1b[D", "\x1b[B", "\x1b[3~"
+keys = ["\t", *[down] * 510, " ", *"843 2665 9368 4663", left, left, delete, ".", "\x1b"]
 os.write(keyboard, "".join(keys).encode())
 try:
     while os.read(keyboard, 65536):
@@ -67,5 +71,7 @@ with open("notepad.json") as file:
 texts = [[word["text"] for word in each["words"]] for each in notes["sentences"]]
 assert texts[:-1] == [[word["text"] for word in each["words"]] for each in ended]
 assert len(texts[-1]) == 504 and texts[-1][-4:] == ["the", "cook", "went", "home"], texts[-1][-4:]
+assert texts[-1][:500] == long_words
+assert any(word["is_pinned"] for word in notes["sentences"][-1]["words"])
 assert notes["kept"] == kept
 assert notes["spelled"] == spelled

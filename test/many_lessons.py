@@ -48,6 +48,8 @@ steps = [
     *zip("zzz", ["Spelling 999"] * 3),
     ("\r", "zzz ×10000"),
     (delete, "Forgot"),
+    ("\t", "choose a rival"),
+    (" ", "next word"),
 ]
 
 
