@@ -291,6 +291,14 @@ pub fn App.let_go_of_selected(edit self) {
 
 // Makes the cursor's sentence read as the selected rival does, and goes back to writing.
 pub fn App.take_selected(edit self) {
+  claim keeps_pins(old @pad, @pad, may_repin: false)
+  claim @album == old @album
+  claim if (old self).selected_rival() is some(rival) {
+    promises.takes_whole(old @pad, @pad, rival.words)
+      and @mode
+        == if sentence.can_adopt((old @pad).current(), rival.words) { :writing } else { old @mode }
+  }
+
   rival = @selected_rival() else return
   @pad.adopt(@known, rival.words) catch clash {
     @feedback = Feedback { notice: explain_clash(clash) }

@@ -5,6 +5,7 @@ import ./app { App }
 import ./keypad
 import ./notepad { Command }
 import ./promises { keeps_ended, keeps_keys, keeps_open, keeps_pins, keeps_rivals }
+import ./sentence
 import ./spelling { NotOnKey, Spelling }
 
 table command_for(key: tui.Key) -> Command? {
@@ -104,6 +105,18 @@ fn respond(edit state: App, key: tui.Key) {
   claim (was.mode is :spelling(_) and key is :enter)
     or (was.mode is :writing and key is :delete)
     or promises.knows_the_same(was.known, state.known)
+
+  // In the pane, Space or 0 takes the selected rival whole and goes back to writing, or else leaves
+  // her on it with nothing changed.
+  claim if key is :char(' ' | '0') and was.selected_rival() is some(rival) {
+    promises.takes_whole(was.pad, state.pad, rival.words)
+      and state.album == was.album
+      and state.mode
+        == if sentence.can_adopt(was.pad.current(), rival.words) { :writing } else { was.mode }
+  }
+
+  // Whatever she presses in the pane, no other sentence changes and the cursor stays.
+  claim if was.mode is :browsing(_) { promises.keeps_all_but_current(was.pad, state.pad) }
 
   match state.mode {
     :writing => while_writing(edit state, key)

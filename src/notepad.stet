@@ -140,6 +140,11 @@ pub fn Notepad.obey(edit self, known: Lexicon, command: Command) {
 
 // Makes the cursor's sentence read as these words, or fails with a Clash.
 pub fn Notepad.adopt(edit self, known: Lexicon, words: [Word]) {
+  claim succeeds == sentence.can_adopt((old self).current(), words)
+  claim promises.takes_whole(old self, self, words)
+  claim if promises.shows_likeliest(known, old self) { promises.shows_likeliest(known, self) }
+  claim @lessons() == (old self).lessons()
+
   @sentences[@line].adopt(known, words)
 }
 

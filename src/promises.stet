@@ -106,6 +106,26 @@ pub spec fn keeps_aside(before: Notepad, after: Notepad, may_toggle: Bool) -> Bo
   }
 }
 
+// The cursor is where it was, and no sentence but its own has changed, come or gone.
+pub spec fn keeps_all_but_current(before: Notepad, after: Notepad) -> Bool {
+  after.line == before.line
+    and after.spot == before.spot
+    and after.sentences.size == before.sentences.size
+    and every line, was in before.sentences { line == before.line or after.sentences[line] == was }
+}
+
+// The cursor's sentence has taken all these words if it could, and otherwise nothing has changed.
+// Nor has it if the sentence already read that way.
+pub spec fn takes_whole(before: Notepad, after: Notepad, words: [Word]) -> Bool {
+  was = before.current()
+  if not sentence.can_adopt(was, words) or sentence.shows(was.slots, words) {
+    return after == before
+  }
+
+  keeps_all_but_current(before, after)
+    and sentence.has_adopted(was.slots, after.current().slots, words)
+}
+
 // Each kept rival is still kept, unless it has the words of the one that she let go.
 pub spec fn keeps_rivals(before: Album, after: Album, let_go: Rival?) -> Bool {
   every rival in before.kept {

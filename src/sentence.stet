@@ -213,8 +213,39 @@ fn reread(known: Lexicon, slots: [Slot]) -> List<Slot> {
   chosen
 }
 
+pub spec fn shows(slots: [Slot], words: [Word]) -> Bool {
+  words.size == slots.size and every at, slot in slots { slot.word == words[at] }
+}
+
+// The words have the sentence's keys, and none would change a pinned word or an ended sentence.
+pub spec fn can_adopt(target: Sentence, words: [Word]) -> Bool {
+  words.size == target.slots.size and words.size > 0 and every at, slot in target.slots {
+    matches(words[at], slot.keys)
+      and (words[at] == slot.word or (target.mark is none and not slot.is_pinned))
+  }
+}
+
+// The same keys show these words. Each word that changed is pinned, and so is each that was pinned.
+pub spec fn has_adopted(before: [Slot], after: [Slot], words: [Word]) -> Bool {
+  shows(after, words) and holds_changes(before, after, words)
+}
+
+spec fn holds_changes(before: [Slot], after: [Slot], words: [Word]) -> Bool {
+  after.size == before.size and words.size == before.size and every at, was in before {
+    after[at].keys == was.keys
+      and if was.is_pinned or was.word != words[at] {
+        after[at].is_pinned and after[at].word == words[at]
+      }
+  }
+}
+
 // Makes the sentence read as these words, all of them or else none.
 pub fn Sentence.adopt(edit self, known: Lexicon, words: [Word]) {
+  claim succeeds == can_adopt(old self, words)
+  claim if succeeds { has_adopted(old @slots, @slots, words) }
+  claim if fails or shows(old @slots, words) { self == old self }
+  claim self == old self or is_likeliest(known, @slots)
+
   if @slots.is_empty() or words.size != @slots.size { fail Clash.other_keys }
   for at, slot in @slots {
     if not words[at].has_keys(slot.keys) { fail Clash.other_keys }
@@ -231,6 +262,10 @@ pub fn Sentence.adopt(edit self, known: Lexicon, words: [Word]) {
 
 // Pins each word that changes, and as many of the others as it takes to hold them in place.
 fn pinned_to_read(known: Lexicon, slots: [Slot], words: [Word]) -> List<Slot> {
+  proved require words.size == slots.size
+    and every at, slot in slots { matches(words[at], slot.keys) }
+  claim has_adopted(slots, result, words) and is_likeliest(known, result)
+
   var held = reread(known, List.filled_by(slots.size, at => {
     slot = slots[at]
     Slot { ..slot, word: words[at], is_pinned: slot.is_pinned or slot.word != words[at] }
@@ -239,6 +274,11 @@ fn pinned_to_read(known: Lexicon, slots: [Slot], words: [Word]) -> List<Slot> {
   // A word that was right may have changed to suit the new pins.
   var extra_pins = List<Size>()
   while first_stray(held, words) is some(at) {
+    invariant holds_changes(slots, held, words) and is_likeliest(known, held)
+    invariant every extra in extra_pins {
+      extra < slots.size and not slots[extra].is_pinned and slots[extra].word == words[extra]
+    }
+
     held[at] = Slot { ..slots[at], word: words[at], is_pinned: true }
     held = reread(known, held)
     extra_pins.push(at)
@@ -246,6 +286,8 @@ fn pinned_to_read(known: Lexicon, slots: [Slot], words: [Word]) -> List<Slot> {
 
   // A later pin can make an earlier one needless. Taking a pin away never makes another so.
   for at in extra_pins {
+    invariant has_adopted(slots, held, words) and is_likeliest(known, held)
+
     var freer = copy held
     freer[at].is_pinned = false
     freer = reread(known, freer)
@@ -257,6 +299,12 @@ fn pinned_to_read(known: Lexicon, slots: [Slot], words: [Word]) -> List<Slot> {
 
 // Returns the position of the first slot that doesn't show its word.
 fn first_stray(slots: [Slot], words: [Word]) -> Size? {
+  claim if result is some(at) {
+    at < slots.size and slots[at].word != words[at]
+  } else {
+    every at, slot in slots { slot.word == words[at] }
+  }
+
   for at, slot in slots {
     if slot.word != words[at] { return at }
   }
