@@ -275,6 +275,8 @@ fn pinned_to_read(known: Lexicon, slots: [Slot], words: [Word]) -> List<Slot> {
   var extra_pins = List<Size>()
   while first_stray(held, words) is some(at) {
     invariant holds_changes(slots, held, words) and is_likeliest(known, held)
+
+    // So the next loop can't unpin a word that changed, or one that she pinned.
     invariant every extra in extra_pins {
       extra < slots.size and not slots[extra].is_pinned and slots[extra].word == words[extra]
     }
@@ -286,6 +288,7 @@ fn pinned_to_read(known: Lexicon, slots: [Slot], words: [Word]) -> List<Slot> {
 
   // A later pin can make an earlier one needless. Taking a pin away never makes another so.
   for at in extra_pins {
+    // A pin only goes if every word still reads right without it.
     invariant has_adopted(slots, held, words) and is_likeliest(known, held)
 
     var freer = copy held
