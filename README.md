@@ -33,12 +33,17 @@ Your notes, your own words and your rivals are saved as you write, in notepad.js
 | `*` or `#` | Spells out the word. Press a letter's key until it's right, Space for the next letter, and Enter to learn the word |
 | Delete | Forgets the word, if it's one that you spelled. It stays wherever it's pinned, in ended sentences, and in collected and kept rivals |
 | `-` | Sets the sentence aside, so that it teaches nothing, or brings it back |
-| Tab | Goes to the rivals and back. There, Enter keeps one and Backspace lets it go |
+| Tab | Goes to the rivals and back. There, Space or `0` takes one as your sentence, Enter keeps it and Backspace lets it go |
 | Esc | Quits |
 
 A word is cyan while it can still change, magenta when it just has, yellow and underlined when it's pinned, and red when it's only a guess.
 
 The keys type only the letters a to z, and accents in the text are ignored. A word with any other letter, such as ß, æ or ø, is passed over, so it's never offered.
+
+## Taking a rival
+If the pane has the sentence that you meant, press Tab, choose it, and press Space or `0`. The cursor's sentence then reads as the rival does, and you're back to writing where you were. The words that change are pinned, and any other is pinned only if it would change without that. The rival's mark isn't taken.
+
+A collected or kept rival can be taken too, if it has the same keys as your sentence, word for word. A rival is never taken in part, so if it would change a pinned word or an ended sentence, a notice says so and nothing changes. Unpin the word or reopen the sentence first.
 
 ## Learning from your sentences
 Each sentence that you end counts as if it stood in the text three more times: its words, its pairs and the word that it opens with. Fix "Fear sam" to "Dear sam" and end it, and the same keys read "Dear sam" from then on. The readings show how many times your sentences use a word, as in `dear ×2`. Words that you spelled and the text lacks come first there, and then the others, commonest first.
@@ -59,6 +64,7 @@ These hold after any key, while you're writing, spelling or looking at the rival
 7. **Only the sentences that teach now are counted.** Each word and pair of your own is counted exactly as often as it stands in the ended sentences that aren't set aside, however they got that way, and only while its words are known. Turning those counts into odds and into the readings' order is only tested.
 8. **Learning never makes a word known, and never loses one.** Only spelling and Delete change which words are known. Rules 2 to 5 hold for ending, reopening and `-` too.
 9. **Only `-` sets a sentence aside or brings it back,** and only the one with the cursor, though one that loses its last word is no longer aside.
+10. **A rival is taken whole, or not at all.** In the pane, Space or `0` takes the selected rival whenever the cursor's sentence has words, the rival has the same keys, and no pinned word or ended sentence would change. The sentence then has the rival's words, those that changed are pinned, and you're back to writing. Otherwise your notes don't change, and you stay on the rival. Nor do they change if the sentence already reads that way. Either way, the keys that you pressed, the cursor, the other sentences and the collected and kept rivals stay as they are. That the other words gain no needless pin is only tested.
 
 The word that you pin, spell or forget is one that the cursor is on or beside, and a sentence that has words always has one. That it's the earlier of two neighbors is only tested.
 
@@ -73,5 +79,6 @@ The proofs start once the terminal library has handed over a key, and stop at th
 - **That each key does its job.** Rules 3 to 6, 8 and 9 only say what a key can't do. Drawn keys are pressed, with saving and loading in between, and each word's keys, the pins, your own words, the rules above and the page's colors are checked after every one. Where the cursor goes, and which reading or letter comes next, are tested by examples.
 - **That a forgotten word leaves no trace.** After drawn spellings and forgettings, the offers, their order and the odds are compared with those of a notepad that never had the word.
 - **That the odds depend only on what teaches now.** After drawn lessons, reopenings, spellings and forgettings, the offers, their order and the odds are compared with those of the slow model, which works them out afresh each time. So they are after each drawn key.
-- **Speed.** With 10,000 ended sentences of ten words and a text as long as a novel, a script checks that it starts within a second, and that typing, ending, reopening, `-`, spelling and Delete each take under a tenth of one.
+- **That taking a rival adds no needless pin.** With drawn texts, pins and rivals, a word that didn't change has gained a pin only if unpinning it changes the reading. The notice for a rival that can't be taken is tested too.
+- **Speed.** With 10,000 ended sentences of ten words and a text as long as a novel, a script checks that it starts within a second, and that typing, ending, reopening, `-`, spelling, Delete and taking a rival each take under a tenth of one.
 - **The rest:** which guess is shown, which rivals are found, how they rank and which is collected, that a word comes out as you spell it, the screen, and the file. That includes a kill, a failing disk, another program changing the file, and two copies that save at once.
