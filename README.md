@@ -57,22 +57,31 @@ These hold after any key, while you're writing, spelling or looking at the rival
 
 1. **Words match their keys.** Every word in a sentence, among its readings, being spelled or in one of its rivals has exactly one letter for each of its keys, and that letter is on that key. A collected or kept rival has the keys of the words that were meant, even if it came from the file. Only one of the eight keys or Backspace changes a word's keys, and only at the cursor.
 2. **Every unfinished sentence shows its likeliest reading.** No way of changing its unpinned words to known ones with the same keys has better odds. Every known word is offered for its keys, and an unpinned word is a guess only if there's none. That the known words and the odds of each pair are those of the text and your sentences is only tested.
-3. **A pinned word stays pinned, in its own place.** Only ↑, ↓ or Enter can change one, and only the one at the cursor. ↑ and ↓ can put a known word in its place, but never a guess. The sentence's rivals leave it alone too.
+3. **A pinned word stays pinned, in its own place.** Only ↑, ↓ or Enter can change one, and only the one at the cursor. ↑ and ↓ can put a known word in its place, but never a guess. The rivals under "This sentence" leave it alone too.
 4. **An ended sentence keeps its words, pins and mark,** unless you press Enter with the cursor in it. Only `.`, `1`, `!` or `?` ends one, and only the one with the cursor.
 5. **A kept rival stays,** unless you press Backspace or Delete in the pane, with a rival that has its words selected.
 6. **A word that you spelled stays on offer,** unless you press Delete on it while you're writing. No other word is ever forgotten. Rules 2 to 5 hold for that Delete too, so it changes no pinned word, ended sentence or kept rival.
-7. **Only the sentences that teach now are counted.** Each word and pair of your own is counted exactly as often as it stands in the ended sentences that aren't set aside, however they got that way, and only while its words are known. Turning those counts into odds and into the readings' order is only tested.
+7. **Only the sentences that teach now are counted.** Each word and pair is counted exactly as often as those sentences have it, whatever you did before, and only while its words are known. Two parts are only tested: that the sentences that teach are the ended ones that aren't set aside, and how the counts become odds and the readings' order.
 8. **Learning never makes a word known, and never loses one.** Only spelling and Delete change which words are known. Rules 2 to 5 hold for ending, reopening and `-` too.
 9. **Only `-` sets a sentence aside or brings it back,** and only the one with the cursor, though one that loses its last word is no longer aside.
-10. **A rival is taken whole, or not at all.** In the pane, Space or `0` takes the selected rival whenever the cursor's sentence has words, the rival has the same keys, and no pinned word or ended sentence would change. The sentence then has the rival's words, those that changed are pinned, and you're back to writing. Otherwise your notes don't change, and you stay on the rival. Nor do they change if the sentence already reads that way. Either way, the keys that you pressed, the cursor, the other sentences and the collected and kept rivals stay as they are. That the other words gain no needless pin is only tested.
+10. **A rival is taken whole, or not at all.** In the pane, Space or `0` takes the selected rival if the cursor's sentence has words, the rival has the same keys, and no pinned word or ended sentence would change. If not, your notes don't change and you stay on the rival. Once it's taken, the sentence has the rival's words, those that changed are pinned, and you're back to writing. A sentence that already reads that way is left as it is. That the other words gain no needless pin is only tested.
+11. **Taking a rival changes only the cursor's sentence.** The keys that you pressed, the cursor, the other sentences and the collected and kept rivals stay as they are.
+
+In rules 5 and 10, it's only tested that the selected rival is the one that you moved to in the pane.
 
 The word that you pin, spell or forget is one that the cursor is on or beside, and a sentence that has words always has one. That it's the earlier of two neighbors is only tested.
 
-In an unfinished sentence, the command to press a key always adds it to the word at the cursor or starts a new word, and the command to end it freezes the very words that were showing. The command to forget always takes the word at the cursor out of your own words. The command to set aside always works on a sentence that has words, and leaves them and the cursor alone. Which key gives which command is only tested.
+Four actions are proved to do their jobs. That pressing a key sets off the right action is only tested.
+- Typing in an unfinished sentence adds the key to the word at the cursor, or starts a new word.
+- Ending a sentence freezes the very words that were showing.
+- Forgetting takes the word at the cursor out of the words that you spelled.
+- Setting aside works on any sentence that has words, and leaves them and the cursor alone.
 
-The rivals under "This sentence" are always those of the cursor's sentence as it is now, and each of their words is the one that you meant or a known one. Starting again from your notes, with any text, keeps rules 1, 2 and 7 and leaves the pins, ended sentences, what's set aside and the kept rivals as they were read. Writing the file and reading it back are only tested.
+The rivals under "This sentence" are always those of the cursor's sentence as it is now, and each of their words is either the sentence's own or a known one.
 
-The proofs start once the terminal library has handed over a key, and stop at the state that the screen is drawn from. They're about calls that return, so they don't rule out a panic. Indexes and sums that aren't proved safe are checked as it runs.
+When you start again, even with another text, rules 1, 2 and 7 still hold, and the pins, ended sentences, what's set aside and the kept rivals stay as they were loaded. Saving the file and loading it are only tested.
+
+The proofs don't cover reading the keyboard or drawing the screen, and they don't rule out a panic (an internal error). Indexes and sums that aren't proved safe are checked as it runs.
 
 ## What's only tested
 - **From a text to a reading.** Drawn texts are compared with a slow model that shares no code with the program: their words, the odds of their pairs, and the reading around any pins.
