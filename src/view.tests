@@ -165,6 +165,26 @@ test "a word that's typed over one with an apostrophe comes out as it was typed"
   expect frame_with(known, "3668*don't\r", (80, 24)).text().contains("│ Don't ")
 }
 
+test "a slip in the last letter of a spelling is corrected like any other" {
+  var state = village_after("tom*ton\x7fm\r")
+  expect line_of(state) == "[Tom]"
+  _ = press(edit state, ".866")
+  expect state.pad.text() == "Tom.\nTom"
+  expect line_of(village_after("kate*katd\x7fe\r")) == "[Kate]"
+  expect line_of(village_after("866*  6  {left}6\r")) == "[Ton]"
+}
+
+const past_the_end = "You're past the end of the word."
+
+test "a letter or an apostrophe too many changes nothing, and a notice says why" {
+  (typed, line) = each(("jon*jono", "[Jon]"), ("dogs*dogs'", "[Dogs]"))
+  var state = App.new(lexicon_of(village_text))
+  expect press(edit state, typed).text().contains(past_the_end)
+  _ = press(edit state, "{down}\r")
+  expect line_of(state) == line
+  expect line_of(village_after("dont*don't\r")) == "[Don't]"
+}
+
 test "Esc leaves the word as it was" {
   expect screen_after("364*fog\x1b 364") == screen_after("364 364")
 }
