@@ -118,6 +118,19 @@ fn respond(edit state: App, key: tui.Key) {
   // Whatever she presses in the pane, no other sentence changes and the cursor stays.
   claim if was.mode is :browsing(_) { promises.keeps_all_but_current(was.pad, state.pad) }
 
+  // While she's spelling, a letter that's accepted goes one step on and Backspace goes one back, so
+  // it returns her to that letter. Past the last letter, no key changes the word.
+  claim if was.mode is :spelling(before) and key is not :enter | :escape {
+    state.mode is :spelling(after)
+      and (if key is :char(char) and keypad.letter_of(char) is some(letter) {
+        promises.types_letter(before, after, letter)
+      })
+      and (if key is :backspace | :left {
+        after.at == max(before.at - 1, 0) and after.word == before.word
+      })
+      and if before.at == before.keys.size { after.word == before.word }
+  }
+
   match state.mode {
     :writing => while_writing(edit state, key)
     :spelling(_) => while_spelling(edit state, key)

@@ -419,6 +419,36 @@ test "whatever was showing, the word that she types out is pinned and learned" (
   expect state.known.spelled.keys().map(each => plain(each)) == [meant]
 }
 
+test "whatever slips she corrects or adds, the word that she meant is learned" (seed: u64) {
+  var rng = random.new(seed), state = App.new(lexicon_of(""))
+  keys = List.filled_by(1 + rng.below(6), _ => keypad.Key.all[rng.below(8)])
+  meant = draw_word(edit rng, keys)
+  for char in "{keypad.digits(keys)}*".chars { respond(edit state, :char(char)) }
+  for char in meant.chars {
+    if keypad.pressed_by(char) is some(key) {
+      for _ in 0..rng.below(3) {
+        respond(edit state, :char(Char(key.letters[rng.below(key.letters.size)])))
+        respond(edit state, if rng.below(2) == 0 { :backspace } else { :left })
+      }
+    }
+
+    respond(edit state, :char(char))
+  }
+
+  extras = [tui.Key.up, :down] + "'23456789adgjmptW".char_list().map(char => tui.Key.char(char))
+  for extra in extras {
+    for _ in 0..rng.below(3) {
+      respond(edit state, if rng.below(2) == 0 { :right } else { :char(' ') })
+    }
+
+    respond(edit state, extra)
+    expect state.feedback.notice == "You're past the end of the word."
+  }
+
+  respond(edit state, :enter)
+  expect state.known.spelled.keys().map(each => plain(each)) == [meant]
+}
+
 test "with any text, an arrow moves a pin to a known word, or says that there's none" (seed: u64) {
   var rng = random.new(seed)
   pieces = model.draw_pieces(edit rng)

@@ -1,9 +1,11 @@
 // The rules that the claims on the notepad, the app and the keys share. None of this runs.
 import ./album { Album }
+import ./keypad { Letter, key_of }
 import ./lexicon { Lexicon }
 import ./notepad { Notepad, Spot }
 import ./rivals { Rival }
 import ./sentence { Slot }
+import ./spelling { Spelling }
 import ./word { Word }
 
 // Each ended sentence is on its line with the same words, pins and mark. `may_reopen` lets off the
@@ -155,4 +157,12 @@ pub spec fn shows_likeliest(known: Lexicon, pad: Notepad) -> Bool {
   every each in pad.sentences {
     each.mark is not none or sentence.is_likeliest(known, each.slots)
   }
+}
+
+// A letter that's on the marked key takes that place, and she's one step on, even from the last.
+// Any other changes nothing.
+pub spec fn types_letter(before: Spelling, after: Spelling, letter: Letter) -> Bool {
+  if before.keys.get(before.at) != key_of(letter) { return after == before }
+  after.at == before.at + 1
+    and after.word.letters == before.word.letters.with_item_at(before.at, letter)
 }
