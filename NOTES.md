@@ -17,6 +17,7 @@
 11. Learning and setting aside never change a pinned word, the words of an ended sentence, or a kept rival.
 12. A rival is taken whole, or not at all.
 13. Taking a rival never changes the keys that I pressed, or any sentence but the one with the cursor.
+14. While I'm spelling, Backspace straight after a letter that was accepted puts me back on that letter, wherever it is in the word.
 
 ## Other rules
 - The eight keys are a phone's. A letter on a full keyboard presses the key that it's on, and the notepad isn't told which letter it was.
@@ -33,6 +34,7 @@
 - In the text, case and accents are ignored, and it's read as if its soft hyphens weren't there. A full stop, `!`, `?`, `…` or a blank line ends a sentence. Words aren't a pair across `;`, `:`, a parenthesis, a number or a word that the keys can't type. Other marks, such as commas and quotation marks, are passed over.
 - A text that isn't UTF-8, or has no words, is refused.
 - Spelling chooses letters for the keys that were pressed, and never changes the keys. Typing a letter takes away an apostrophe just after it, so a word that's typed out has only those that she types. Turning a letter leaves them.
+- Typing the last letter of a spelling, or moving on from it, takes her past the word's end, where no letter or key is marked and she can go no further. Backspace or ← returns to the last letter. A letter, an apostrophe, `2` to `9`, ↑ or ↓ changes nothing there, a notice says why, and the help doesn't offer them.
 - While she's writing, Delete forgets the word that a pin would be for, if she spelled it, even in an ended sentence. From then on the offers and the odds are as if she never had, so it's still offered if the text has it, and she may spell it again. Every unfinished sentence is read again at once, and collected rivals stay as they are. Unpinning forgets nothing.
 - A notice says what Delete forgot, or that only a word that she spelled can be forgotten. The screen names the key while she's on such a word.
 - A key that's pressed on a pinned word starts the next word. In the gap after a word, the readings, pinning, spelling and forgetting are for that word. In the gap before a sentence's first word they're for that one, though one of the eight keys still starts a new word there.

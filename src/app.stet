@@ -6,7 +6,7 @@ import ./notepad { Command, Notepad }
 import ./promises { keeps_ended, keeps_keys, keeps_open, keeps_pins, keeps_rivals, shows_likeliest }
 import ./rivals { Rival }
 import ./sentence { Clash, Refusal, Slot }
-import ./spelling { NotOnKey, Spelling }
+import ./spelling { Slip, Spelling }
 import ./word { Word }
 
 // A word that changed its reading because of something that was done to another.
@@ -198,12 +198,17 @@ pub fn App.start_spelling(edit self) {
   @feedback = Feedback {}
 }
 
-pub fn App.spell(edit self, change: fn(edit Spelling) fails NotOnKey) {
+pub fn App.spell(edit self, change: fn(edit Spelling) fails Slip) {
   @feedback = Feedback {}
   if edit @mode is :spelling(draft) {
-    change(edit draft) catch e {
-      @feedback.notice = "This letter was typed on {e.key.digit}, so it's one of {e.key.letters}."
-    }
+    change(edit draft) catch slip { @feedback.notice = explain_slip(slip) }
+  }
+}
+
+fn explain_slip(slip: Slip) -> Text {
+  match slip {
+    :not_on_key(key) => "This letter was typed on {key.digit}, so it's one of {key.letters}."
+    :past_end => "You're past the end of the word."
   }
 }
 

@@ -6,7 +6,7 @@ import ./keypad
 import ./notepad { Command }
 import ./promises { keeps_ended, keeps_keys, keeps_open, keeps_pins, keeps_rivals }
 import ./sentence
-import ./spelling { NotOnKey, Spelling }
+import ./spelling { Spelling }
 
 table command_for(key: tui.Key) -> Command? {
   :char(' ') or :char('0') => :space
@@ -169,8 +169,7 @@ fn change_spelling(edit draft: Spelling, key: tui.Key) {
     :up => draft.turn(-1)
     :char('\'') => draft.toggle_apostrophe()
     :char(char) if keypad.letter_of(char) is some(letter) => draft.choose(letter)
-    :char(char) if char == draft.key().digit => draft.turn(1)
-    :char('2'..='9') => fail NotOnKey { key: draft.key() }
+    :char(char) if keypad.pressed_by(char) is some(pressed) => draft.press(pressed)
     else => {}
   }
 }

@@ -17,13 +17,13 @@ test "a letter turns through those on its key, in both directions" {
 test "a letter of another key is refused" {
   var draft = spelling_of("364")
   draft.choose('f')
-  expect draft.choose('a') fails NotOnKey { key: :six }
+  expect draft.choose('a') fails Slip.not_on_key(:six)
   expect draft.word == word_for("fog") and draft.at == 1
 }
 
 test "apostrophes go between letters, and make the same word in any order" {
   var draft = spelling_of("364")
-  for step in [0, 9, -1] {
+  for step in [0, 2, -1] {
     draft.move(step)
     draft.toggle_apostrophe()
   }

@@ -55,7 +55,7 @@ fn readings(state: App) {
   }
 
   title = "Readings of {keypad.digits(slot.keys)}" + if slot.is_pinned { ", pinned" } else { "" }
-  ui.panel(title, padding: (1, 0), () => choice_row(runs))
+  ui.panel(title, padding: (1, 0), () => choice_row(runs, fallback: 0))
 }
 
 fn spelling_box(draft: Spelling) {
@@ -69,13 +69,15 @@ fn spelling_box(draft: Spelling) {
   }
 
   title = "Spelling {keypad.digits(draft.keys)}"
-  ui.panel(title, padding: (1, 0), border_style: Style { color: :yellow }, () => choice_row(runs))
+  ui.panel(title, padding: (1, 0), border_style: Style { color: :yellow }, () => {
+    choice_row(runs, fallback: runs.size - 1)
+  })
 }
 
-// Draws a row that scrolls sideways, as far as it must to show the run that's reversed. The last
-// column is left for an ellipsis.
-fn choice_row(runs: [Run]) {
-  chosen = runs.find_where(run => run.style.reverse) else 0
+// Draws a row that scrolls sideways, as far as it must to show the run that's reversed, or the one
+// at `fallback` if none is. The last column is left for an ellipsis.
+fn choice_row(runs: [Run], fallback: Int) {
+  chosen = runs.find_where(run => run.style.reverse) else fallback
   end = runs.first_items(chosen + 1).sum(run => run.text.char_count())
   ui.with_size(height: :fixed(1), (columns, _) => {
     ui.styled_text(runs, wraps: false, first_column: max(end + 1 - columns, 0))
@@ -119,14 +121,7 @@ fn help(state: App) {
     return hints([("Space", "take it as your sentence"), ("Tab", "back to writing")])
   }
 
-  if state.mode is :spelling(draft) {
-    hints([
-      ("{draft.key().digit} or ↑↓", "change the letter"),
-      ("Space ←→", "move"),
-      ("a-z", "type it"),
-    ])
-    return hints([("'", "apostrophe"), ("Enter", "pin and learn the word"), ("Esc", "cancel")])
-  }
+  if state.mode is :spelling(draft) { return spelling_help(draft) }
 
   var first_row: List<(Str, Str)> = [
     ("Space", "next word"),
@@ -148,6 +143,17 @@ fn help(state: App) {
     ("-", "set aside"),
     ("Tab", "rivals"),
   ])
+}
+
+fn spelling_help(draft: Spelling) {
+  ways_out: List<(Str, Str)> = [("Enter", "pin and learn the word"), ("Esc", "cancel")]
+  if draft.key() is some(key) {
+    hints([("{key.digit} or ↑↓", "change the letter"), ("Space ←→", "move"), ("a-z", "type it")])
+    hints([("'", "apostrophe")] + ways_out)
+  } else {
+    hints([("Backspace or ←", "back to the last letter")])
+    hints(ways_out)
+  }
 }
 
 fn hints(pairs: [(Str, Str)]) {

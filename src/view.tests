@@ -558,6 +558,20 @@ test "the letter that's being spelled is reversed" {
   expect drawn_in(Style { bold: true, reverse: true }, "364* ") == ["o"]
 }
 
+test "past the end of a spelling, no letter or key is marked, and the help offers only what works" {
+  typed = "364*" + each("dog", "   ", " ".repeat(9))
+  expect drawn_in(Style { bold: true, reverse: true }, typed).is_empty()
+  expect drawn_in(Style { color: :cyan, bold: true }, typed).is_empty()
+  expect drawn_in(Style { bold: true, reverse: true }, typed + "\x7f") == ["g"]
+  expect screen_after(typed).lines().last_items(2).map(row => copy row.trim())
+    == ["Backspace or ← back to the last letter", "Enter pin and learn the word   Esc cancel"]
+  expect screen_after(typed + "\x1b") == screen_after("364*\x1b")
+}
+
+test "past the end of a long spelling, its last letter is still in sight" {
+  expect frame_after("222222229*" + " ".repeat(9), (40, 24)).text().contains(" y ")
+}
+
 type Columns = Int where 30 <= it <= 120
 type LetterCount = Int where 1 <= it <= 40
 
