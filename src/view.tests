@@ -511,6 +511,27 @@ test "the pane scrolls to the selection" {
   expect screen_after(many + "\t" + down.repeat(99)).contains("★ Bat ")
 }
 
+// This leaves "Gone" kept, and the sentence with no words.
+const keeping_gone = "4663\t\r\t\x7f\x7f\x7f\x7f"
+
+test "she stays in the pane when its last rival goes, so a second Backspace erases no key" {
+  var state = village_after("{keeping_gone}93272")
+  expect line_of(state) == "Yeara" and pane_of(state) == ["kept: Gone"]
+  _ = press(edit state, "\t\x7f\x7f\r{down} ")
+  expect line_of(state) == "Yeara" and pane_of(state).is_empty() and state.mode is :browsing(_)
+  _ = press(edit state, "\t\x7f")
+  expect line_of(state) == "Year"
+}
+
+test "a second Delete in the pane forgets no word" {
+  var state = village_after("{keeping_gone}xylophone*xylophone\r\t{delete}{delete}")
+  expect state.known.knows(helpers.word_for("xylophone"))
+  _ = press(edit state, "\x1b")
+  expect state.mode is :writing
+  _ = press(edit state, " 995674663")
+  expect state.pad.text() == "Xylophone xylophone"
+}
+
 test "an empty pane can't be entered" { expect screen_after("\t").contains("no rivals") }
 
 // Returns what's drawn in just this style, from the top of the screen.
