@@ -115,6 +115,15 @@ fn respond(edit state: App, key: tui.Key) {
         == if sentence.can_adopt(was.pad.current(), rival.words) { :writing } else { was.mode }
   }
 
+  // Only Tab, Esc or taking a rival returns her from the pane to writing.
+  claim if was.mode is :browsing(_) {
+    if key is :tab | :escape {
+      state.mode is :writing
+    } else {
+      state.mode is :browsing(_) or (key is :char(' ' | '0') and was.selected_rival() is not none)
+    }
+  }
+
   // Whatever she presses in the pane, no other sentence changes and the cursor stays.
   claim if was.mode is :browsing(_) { promises.keeps_all_but_current(was.pad, state.pad) }
 
