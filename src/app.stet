@@ -15,8 +15,9 @@ pub data Flicker { at: Size, was: Word, now: Word }
 // What the last key did, which shows until the next.
 pub data Feedback { pressed: Key? = none, flickers: List<Flicker> = [], notice: Text = "" }
 
-// While she's browsing, this has the position of the selected entry in the side pane.
-pub type Mode = writing | spelling(Spelling) | browsing(Size)
+// While she's browsing, this has the position of the selected entry in the side pane, or none
+// once she has let go of the last.
+pub type Mode = writing | spelling(Spelling) | browsing(Size?)
 
 // The parts of the side pane.
 pub table Shelf | title: Str {
@@ -266,15 +267,21 @@ pub fn App.pane_entries(self) -> List<(Shelf, Rival)> {
 }
 
 pub fn App.selected_rival(self) -> Rival? {
-  :browsing(at) = @mode else return none
+  :browsing(some(at)) = @mode else return none
   @pane_entries()[at].1
 }
 
 // Moves the selection in the side pane by `step`. It starts at the top, and stops at either end.
+// She can't enter an empty pane, but she stays in one that she has emptied.
 pub fn App.browse(edit self, step: Int) {
   count = @pane_entries().size
-  wanted = if @mode is :browsing(at) { at + step } else { 0 }
-  @mode = if count == 0 { :writing } else { :browsing(wanted.clamp(0, count - 1)) }
+  wanted = if @mode is :browsing(some(at)) { at + step } else { 0 }
+  if count > 0 {
+    @mode = :browsing(wanted.clamp(0, count - 1))
+  } else if @mode is :browsing(_) {
+    @mode = :browsing(none)
+  }
+
   @feedback = Feedback { notice: if count == 0 { "There are no rivals to look at." } else { "" } }
 }
 

@@ -124,6 +124,9 @@ fn respond(edit state: App, key: tui.Key) {
     }
   }
 
+  // In an empty pane, no other key does anything.
+  claim if was.mode is :browsing(none) and key is not :tab | :escape { identical(state, was) }
+
   // Whatever she presses in the pane, no other sentence changes and the cursor stays.
   claim if was.mode is :browsing(_) { promises.keeps_all_but_current(was.pad, state.pad) }
 
@@ -185,12 +188,13 @@ fn change_spelling(edit draft: Spelling, key: tui.Key) {
 
 fn while_browsing(edit state: App, key: tui.Key) {
   match key {
+    :tab | :escape => state.resume_writing()
+    _ if state.mode is :browsing(none) => {}
     :down => state.browse(1)
     :up => state.browse(-1)
     :char(' ' | '0') => state.take_selected()
     :enter => state.keep_selected()
     :delete | :backspace => state.let_go_of_selected()
-    :tab | :escape => state.resume_writing()
     else => {}
   }
 }

@@ -60,7 +60,8 @@ fn Expected.follow(edit self, key: tui.Key, before: App, after: App) {
       @spelled.push_unique(plain(draft.word))
       @odds.learn(plain(draft.word))
     }
-    :browsing(at) => {
+    :browsing(none) => {}
+    :browsing(some(at)) => {
       selected = phrase(before.pane_entries()[at].1.words)
       if key is :char(' ' | '0') {
         take_rival(edit @lines[before.pad.line], selected, before, after)

@@ -11,7 +11,7 @@ const empty_note = "Other sentences that your keys could mean will gather here."
 pub fn show(state: App) {
   entries = state.pane_entries()
   selected = if state.mode is :browsing(at) { at } else { none }
-  border = if selected is none { Style {} } else { Style { color: :yellow } }
+  border = if state.mode is :browsing(_) { Style { color: :yellow } } else { Style {} }
   ui.panel(
     "Rivals",
     width: :percent(40),

@@ -116,6 +116,11 @@ fn keys(state: App) {
 }
 
 fn help(state: App) {
+  if state.mode is :browsing(none) {
+    hints([("Esc or Tab", "back to writing")])
+    return ui.label(" ")
+  }
+
   if state.mode is :browsing(_) {
     hints([("↑↓", "choose a rival"), ("Enter", "keep it"), ("Backspace", "let it go")])
     return hints([("Space", "take it as your sentence"), ("Tab", "back to writing")])

@@ -532,7 +532,16 @@ test "a second Delete in the pane forgets no word" {
   expect state.pad.text() == "Xylophone xylophone"
 }
 
-test "an empty pane can't be entered" { expect screen_after("\t").contains("no rivals") }
+test "an emptied pane still has its yellow border, and the help says only how to leave" {
+  emptied = "{keeping_gone}\t\x7f"
+  expect drawn_in(Style { color: :yellow }, emptied).any(text => text.starts_with("╭"))
+  expect screen_after(emptied).contains("Esc or Tab back to writing")
+  expect not screen_after(emptied).contains(each("Backspace", "Enter", "Space"))
+}
+
+test "an empty pane can't be entered" {
+  expect screen_after("\t").contains("no rivals") and village_after("\t").mode is :writing
+}
 
 // Returns what's drawn in just this style, from the top of the screen.
 fn drawn_in(style: Style, typed: Str) -> List<Text> { texts_in(style, frame_after(typed)) }
