@@ -135,6 +135,35 @@ test "a word that isn't known is marked as a guess" {
   expect screen_after("999").contains("a guess")
 }
 
+test "a guess follows a word that she spelled, through a restart, until she forgets it" {
+  var state = village_after("xylophone*xylophone\r.9956746")
+  for _ in 0..2 {
+    expect readings_in(press(edit state, "")) == "xylopho a guess (* spells it)"
+    expect state.pad.text() == "Xylophone.\nXylopho"
+    state = restarted(state, village_text)
+  }
+
+  _ = press(edit state, "{page_up}{delete}")
+  expect state.pad.text() == "Xylophone.\nYylosio"
+}
+
+fn last_line_with(text: Str, typed: Str) -> Text {
+  var state = App.new(lexicon_of(text))
+  _ = press(edit state, typed)
+  line_of(state)
+}
+
+test "a guess follows the nearest word, however long that is" {
+  expect last_line_with("Counterrevolution. Counterrevolutionary.", "counterrevolutionar")
+    == "Counterrevolutionar"
+}
+
+test "of words that are as near, a guess follows the text's, and else the first that she spelled" {
+  expect last_line_with("A year.", "zebra*zebra\r.932") == "Yea"
+  expect last_line_with("A year.", "zebra*zebra\r.932727") == "Zebras"
+  expect last_line_with("A cat.", "zebra*zebra\r yearn*yearn\r.9327") == "Zebr"
+}
+
 test "the page scrolls to the cursor" {
   expect screen_after("364.".repeat(40) + "228").contains("│ Cat ")
   long = "228 " + "364 ".repeat(150) + "2378"
