@@ -19,6 +19,7 @@
 13. Taking a rival never changes the keys that I pressed, or any sentence but the one with the cursor.
 14. While I'm spelling, Backspace straight after a letter that was accepted puts me back on that letter, wherever it is in the word.
 15. Only Tab, Esc or taking a rival returns me from the pane to writing.
+16. A guess follows the nearest word that's known now, whether the text has it or I spelled it.
 
 ## Other rules
 - The eight keys are a phone's. A letter on a full keyboard presses the key that it's on, and the notepad isn't told which letter it was.

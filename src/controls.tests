@@ -186,6 +186,13 @@ fn Expected.check(edit self, state: App) {
     }
   }
 
+  // Rule 16, in every unfinished sentence.
+  for line in @lines.filter(line => line.mark.is_empty()) {
+    for each in line.words {
+      expect each.is_pinned or @odds.knows(each.text) or each.text == @odds.guess(each.digits)
+    }
+  }
+
   current = @lines[state.pad.line].words
   for (shelf, rival) in state.pane_entries() {
     expect rival.words.map(each => digits_of(plain(each)))

@@ -1,3 +1,4 @@
+import random { Rng }
 import ./helpers { keys_for, lexicon_of, small_lexicon, text_of, word_for }
 import ./model { Odds, Piece }
 
@@ -122,6 +123,36 @@ test "her sentences have no say in a guess" {
   var known = small_lexicon()
   known.study(sentences_of(["good good good good"]))
   expect text_of(known.offers(keys_for("466"))) == "hom"
+}
+
+// Returns the start of `stem` and a few more letters, so that two such words often agree for long.
+fn draw_branch(edit rng: Rng, stem: Str) -> Text {
+  var branch = copy stem[..if rng.below(2) == 0 { stem.size } else { rng.below(stem.size + 1) }]
+  for _ in 0..=rng.below(4) { branch.push_char(Char("bcdfgh"[rng.below(6)])) }
+  branch
+}
+
+test "whatever she spells and forgets, a guess follows the model's nearest word" (seed: u64) {
+  var rng = random.new(seed)
+  stem = "bdg".repeat(rng.below(30))
+  words = List.filled_by(8, _ => draw_branch(edit rng, stem))
+  text = List.filled_by(rng.below(10), _ => copy words[rng.below(5)])
+  var known = lexicon_of(text.join(". ")), odds = Odds.of_words(text)
+  for _ in 0..20 {
+    own = words[rng.below(words.size)]
+    if rng.below(3) == 0 {
+      known.forget(word_for(own))
+      odds.forget(own)
+    } else {
+      known.learn(word_for(own))
+      odds.learn(own)
+    }
+
+    digits = model.digits_of(draw_branch(edit rng, words[rng.below(words.size)]))
+    if odds.words_for(digits).is_empty() {
+      expect text_of(known.offers(keys_for(digits))) == odds.guess(digits)
+    }
+  }
 }
 
 type Written = good | home | gone | hood | hoof | go | a | b | c

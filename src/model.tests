@@ -57,6 +57,9 @@ pub fn Odds.of(pieces: [Piece]) -> Odds {
   Odds { pairs }
 }
 
+// The text has these words, each as a sentence of its own.
+pub fn Odds.of_words(words: [Text]) -> Odds { Odds { pairs: words.map(word => (".", word)) } }
+
 pub fn Odds.learn(edit self, word: Str) {
   if not @knows(word) { @new_words.push(word) }
 }
@@ -104,6 +107,32 @@ pub fn Odds.words_for(self, digits: Str) -> List<Text> {
   })
 
   (@new_words + others).filter(word => digits_of(word) == digits)
+}
+
+// The nearest word's keys agree with these for longest. Of equals, it's the text's commonest, and
+// else the first that she spelled.
+fn Odds.nearest(self, digits: Str) -> Text? {
+  in_text = @pairs.map(pair => copy pair.1)
+  known = in_text.sorted_by(word => -in_text.count(each => each == word)) + @new_words
+  for size in reverse 1..=digits.size {
+    if known.first_where(word => digits_of(word).starts_with(digits[..size])) is some(found) {
+      return found
+    }
+  }
+
+  none
+}
+
+// Each letter is the nearest word's if that's on the key, and else the key's commonest.
+pub fn Odds.guess(self, digits: Str) -> Text {
+  nearest = (@nearest(digits) else "").replace("'", "")
+  var guess = ""
+  for at, digit in digits.bytes {
+    letter = if digits_of(nearest).get(at) == digit { nearest[at] } else { "aeilosty"[digit - '2'] }
+    guess.push_char(Char(letter))
+  }
+
+  guess
 }
 
 // Witten and Bell's estimate, over single words that each count once more than they were seen.
