@@ -26,7 +26,7 @@
 - An apostrophe has no key, so a word brings its own: "don't" matches the keys for d, o, n and t exactly.
 - She may replace her own pin by ↑, ↓ or spelling, without unpinning it first. If its keys type no known word, its readings show it alone, and ↑ and ↓ say that it has no other reading. In an ended sentence they say how to reopen it instead.
 - A funny rival has a long word in the wrong place, in a sentence that still reads smoothly.
-- Keys that type no known word show a guess, which is the start of the nearest known word if there is one.
+- Keys that type no known word show a guess, which follows the nearest known word: the one whose keys agree with hers for longest from the start, by at least one. Of equals, the text's commonest wins, and if the text has none of them, the one that she spelled first. Wherever that word's letter isn't on her key, the guess has the key's commonest letter.
 - A new word that she spells counts as seen three times. A pair's odds are rounded to a thousandth of a bit.
 - Each ended sentence that isn't set aside counts as if it stood in the text three more times: its words, pinned or not, its pairs, and the word that it opens with. That's on top of what a spelled word counts for. Unfinished sentences and rivals teach nothing.
 - Only known words teach: those that the text has, or that she has spelled and not forgotten. Any other parts its neighbors as a number does, so the word after it doesn't open the sentence either. It counts from when it becomes known. Her sentences have no say in which guess is shown.

@@ -3,9 +3,6 @@ import ./keypad { Key, key_of }
 import ./prose
 import ./word { Word, matches }
 
-// A longer start of a word is rarely typed, and keeping them all would take quadratic memory.
-const longest_stem = 16
-
 // The words that were seen in one place, by their ids.
 type Followers { counts: Map<Size, Size> = Map(), total: Size = 0 }
 
@@ -24,11 +21,16 @@ type Index { words: Map<List<Key>, List<Word>> = Map() }
     every known in group { matches(known, keys) }
   }
 
-pub type Corpus {
-  tally: Tally,
-  index: Index,
-  stems: Map<List<Key>, Word>,  // the commonest word that begins with these keys
+// Some keys that a word begins with. `commonest` is the position of the commonest such word.
+data Stem { id: Size, commonest: Size }
+
+// The stems are a tree, so that a long word takes room only in proportion to its length.
+type Stems {
+  words: List<Word>,               // commonest first
+  longer: Map<(Size, Key), Stem>,  // by a stem's id and one more key. The empty stem's id is 0.
 }
+
+pub type Corpus { tally: Tally, index: Index, stems: Stems }
   claim every known: Word { @index.has(known) == @tally.entries.has(known) }
 
 type Place = opening | after(Word) | interrupted
@@ -60,7 +62,7 @@ fn Index.of(words: [Word]) -> Index {
 pub fn Corpus.learn(text: Str) -> Corpus {
   tally = Tally.of(text)
   commonest_first = tally.entries.keys().sorted_by(each => -tally.entries[each].count)
-  Corpus { index: Index.of(commonest_first), stems: stems_of(commonest_first), tally }
+  Corpus { index: Index.of(commonest_first), stems: Stems.of(commonest_first), tally }
 }
 
 fn Tally.of(text: Str) -> Tally {
@@ -92,14 +94,17 @@ fn Tally.count_word(edit self, place: Place, seen: Word) {
   }
 }
 
-fn stems_of(commonest_first: [Word]) -> Map<List<Key>, Word> {
-  var stems = Map<List<Key>, Word>()
-  for known in commonest_first {
-    keys = known.keys()
-    for size in 1..=min(keys.size, longest_stem) { _ = stems.get_or_insert(keys[..size], known) }
+fn Stems.of(take commonest_first: List<Word>) -> Stems {
+  var longer = Map<(Size, Key), Stem>()
+  for position, known in commonest_first {
+    var id: Size = 0
+    for letter in known.letters {
+      new = Stem { id: longer.size + 1, commonest: position }
+      id = longer.get_or_insert((id, key_of(letter)), new).id
+    }
   }
 
-  stems
+  Stems { words: commonest_first, longer }
 }
 
 pub fn Corpus.word_count(self) -> Size { @tally.word_count }
@@ -119,12 +124,13 @@ pub fn Corpus.words_for(self, keys: [Key]) -> List<Word> {
 }
 
 // Returns the commonest of the words whose keys begin most like these.
-pub fn Corpus.nearest(self, keys: [Key]) -> Word? {
-  for size in reverse 1..=min(keys.size, longest_stem) {
-    if @stems.get(keys[..size]) is some(found) { return found }
+pub fn Corpus.nearest(self, keys: [Key]) -> read Word? {
+  var longest: Stem? = none
+  for key in keys {
+    longest = @stems.longer.get((longest?.id else 0, key)) else break
   }
 
-  none
+  @stems.words[try longest?.commonest]
 }
 
 // How often a pair was seen, out of all the pairs that begin the same way, and how many different

@@ -171,8 +171,21 @@ pub fn Lexicon.offers(self, keys: [Key]) -> List<Word> {
 fn Lexicon.guess(self, keys: [Key]) -> Word {
   claim matches(result, keys)
 
-  hint = @corpus.value.nearest(keys)
+  hint = @nearest(keys)
   Word { letters: List.filled_by(keys.size, at => letter_for(keys[at], hint?.letters.get(at))) }
+}
+
+// Returns the known word whose keys agree with these for longest, if any agrees at all. Of equals,
+// the text's wins, and then the one that she spelled first.
+fn Lexicon.nearest(self, keys: [Key]) -> read Word? {
+  var best = @corpus.value.nearest(keys)
+  var longest = best?.agreement(keys) else 0
+  for own in @spelled {
+    agreement = own.agreement(keys)
+    if agreement > longest { (best, longest) = (own, agreement) }
+  }
+
+  best
 }
 
 fn letter_for(key: Key, hint: Letter?) -> Letter {

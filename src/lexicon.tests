@@ -150,7 +150,7 @@ test "whatever she spells and forgets, a guess follows the model's nearest word"
 
     digits = model.digits_of(draw_branch(edit rng, words[rng.below(words.size)]))
     if odds.words_for(digits).is_empty() {
-      expect text_of(known.offers(keys_for(digits))) == odds.guess(digits)
+      expect known.offers(keys_for(digits)) == [word_for(odds.guess(digits))]
     }
   }
 }

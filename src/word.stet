@@ -32,6 +32,15 @@ pub fn Word.has_keys(self, keys: [Key]) -> Bool {
   true
 }
 
+// Returns how many keys, from the start, are the same as this word's.
+pub fn Word.agreement(self, keys: [Key]) -> Size {
+  for at, letter in @letters {
+    if keys.get(at) != key_of(letter) { return at }
+  }
+
+  @letters.size
+}
+
 // Reads a word such as "Don't". An apostrophe counts only between two letters.
 pub fn Word.parse(text: Str) -> Word? {
   var word = Word { letters: [] }

@@ -20,7 +20,10 @@ vocabulary = [
 with open("text.txt", "w") as file:
     for _ in range(15_000):
         file.write(" ".join(random.choices(vocabulary, k=10)) + ".\n")
-    file.write("Good. Good. Home.")
+    file.write("Good. Good. Home. ")
+
+    # A guess can follow all of this word, which mustn't hold up the start.
+    file.write("".join(random.choices(string.ascii_lowercase, k=200_000)))
 
 
 def ended(words, is_pinned=False):
