@@ -24,6 +24,10 @@ fn frame_with(known: Lexicon, typed: Str, size: (Int, Int)) -> tui.Frame {
 fn press(edit state: App, typed: Str, size: (Int, Int) = (80, 24)) -> tui.Frame {
   var session = ui.Session.new(size)
   session.send_keys(typed, uses_alt: false)
+  render(edit session, edit state)
+}
+
+fn render(edit session: ui.Session, edit state: App) -> tui.Frame {
   session.render((edit provider) => with ui.View = edit provider { show(edit state) })
 }
 
@@ -538,6 +542,23 @@ test "the pane scrolls to the selection" {
   many = List.filled_by(20, size => "364 ".repeat(size) + "228\t\r\t.").join("")
   expect not screen_after(many + "\t").contains("★ Bat ")
   expect screen_after(many + "\t" + down.repeat(99)).contains("★ Bat ")
+}
+
+test "the selected rival is still in view when the window shrinks" {
+  var state = App.new(lexicon_of(village_text)), session = ui.Session.new((80, 24))
+  for typed in [
+    "my cat is on the bed",
+    "we went to the pub for a pint",
+    "i want a good book and a warm bed",
+  ] {
+    session.send_keys("{typed}\t\r\t.", uses_alt: false)
+  }
+
+  session.send_keys("\t" + down.repeat(5), uses_alt: false)
+  _ = render(edit session, edit state)
+  session.resize((80, 16))
+  expect ui.highlighted_text(render(edit session, edit state)) == "My bat is on the bee"
+  expect state.mode == :browsing(5) and pane_of(state)[5..] == ["kept: My bat is on the bee"]
 }
 
 // This leaves "Gone" kept, and the sentence with no words.
