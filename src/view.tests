@@ -1,7 +1,11 @@
 // A Session runs the view with no terminal.
+import random { Rng }
+import ./album { Album }
 import ./corpus { village_text }
 import ./helpers { lexicon_of, small_lexicon }
 import ./lexicon { Lexicon }
+import ./notepad { Notepad }
+import ./rivals { Rival }
 import ./saved
 
 const up = "\x1b[A"
@@ -559,6 +563,44 @@ test "the selected rival is still in view when the window shrinks" {
   session.resize((80, 16))
   expect ui.highlighted_text(render(edit session, edit state)) == "My bat is on the bee"
   expect state.mode == :browsing(5) and pane_of(state)[5..] == ["kept: My bat is on the bee"]
+}
+
+fn draw_rivals(edit rng: Rng) -> List<Rival> {
+  choices = ["a", "cat", "home", "church", "wonderful"].map(text => helpers.word_for(text))
+  List.filled_by(1 + rng.below(6), _ => {
+    words = List.filled_by(1 + rng.below(25), _ => copy choices[rng.below(choices.size)])
+    Rival.restore(words, words, none, 0) else panic("words have their own keys")
+  })
+}
+
+// The rival shows whole, or else its start fills every row of the pane. Nothing else is reversed.
+fn check_in_view(rival: Rival, frame: tui.Frame) {
+  screen = frame.text()
+  pane_rows = screen.lines()[1..].find_where(row => not row.ends_with("│")) else 0
+  highlighted = ui.highlighted_text(frame)
+  (shown, whole) = (highlighted.words().list().join(""), rival.text().replace(" ", ""))
+  expect whole.starts_with(shown) and (shown == whole or highlighted.lines().size == pane_rows)
+}
+
+test "after any resize or key in the pane, the selected rival is in view" (seed: u64) {
+  var rng = random.new(seed), session = ui.Session.new((80, 24))
+  book = Album.restore(draw_rivals(edit rng), draw_rivals(edit rng))
+  var state = App.restore(lexicon_of(""), Notepad.new(), book)
+  session.send_keys("\t")
+  keys = [down, down, down, up, "\r", "\x7f"]
+  for _ in 0..30 {
+    if rng.below(2) == 0 {
+      session.send_keys(keys[rng.below(keys.size)])
+    } else {
+      session.resize((rng.below(100), rng.below(30)))
+    }
+
+    // A smaller window has no room for a letter in the pane.
+    frame = render(edit session, edit state)
+    if frame.columns >= 20 and frame.rows >= 3 and state.selected_rival() is some(rival) {
+      check_in_view(rival, frame)
+    }
+  }
 }
 
 // This leaves "Gone" kept, and the sentence with no words.
