@@ -43,6 +43,7 @@
 - The first word of a sentence and "I" get capitals, and "I" and "I'm" have theirs in the readings too. There are no commas, and a paste is ignored.
 - Several sentences can be open at once. Ending any of them moves the cursor to the end of the notes.
 - The pane shows up to three rivals to the cursor's sentence. Ending a sentence collects the one that was at the top just before, and the ten funniest of those stay. Those already collected keep their order. Rivals with the same words count as one, so one that's collected again keeps its place, whatever the odds now make of it. A rival only swaps in known words, and never a guess.
+- The selected rival is in view, even after a resize: whole if it fits in the pane, and else from its start. Its heading gives way if there's no room for both.
 - If she lets go of the pane's last rival, she stays in the empty pane, where only Tab and Esc do anything. While she's writing, Tab with no rivals only gives a notice.
 - Collected and kept rivals don't follow later changes to their sentences.
 - In the pane, Space or `0` takes the selected rival's words as the cursor's sentence, and she's back to writing with the cursor where it was. The rival's mark isn't taken, and what's set aside, collected or kept stays as it is.

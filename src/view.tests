@@ -565,6 +565,12 @@ test "the selected rival is still in view when the window shrinks" {
   expect state.mode == :browsing(5) and pane_of(state)[5..] == ["kept: My bat is on the bee"]
 }
 
+test "the selected rival's heading shows if there's room for both" {
+  (rows, has_heading) = each((9, false), (10, true))
+  screen = frame_after("843 228\t\r{down}", (80, rows)).text()
+  expect screen.contains("★ The bat") and screen.contains("Kept") == has_heading
+}
+
 fn draw_rivals(edit rng: Rng) -> List<Rival> {
   choices = ["a", "cat", "home", "church", "wonderful"].map(text => helpers.word_for(text))
   List.filled_by(1 + rng.below(6), _ => {
@@ -592,7 +598,13 @@ test "after any resize or key in the pane, the selected rival is in view" (seed:
     if rng.below(2) == 0 {
       session.send_keys(keys[rng.below(keys.size)])
     } else {
-      session.resize((rng.below(100), rng.below(30)))
+      session.resize(
+        if rng.below(8) == 0 {
+          (rng.below(6), rng.below(4))
+        } else {
+          (rng.below(100), rng.below(30))
+        }
+      )
     }
 
     // A smaller window has no room for a letter in the pane.
