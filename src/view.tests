@@ -172,6 +172,17 @@ test "of words that are as near, a guess follows the text's, and else the first 
   expect last_line_with("A cat.", "zebra*zebra\r yearn*yearn\r.9327") == "Zebr"
 }
 
+test "a word of the text isn't lost to an apostrophe's double, or to an invisible character" {
+  expect last_line_with("I don\u{2BC}t know.", "3668") == "Don't"
+  invisible = each('\u{200C}', '\u{200D}', '\u{200E}', '\u{2060}', '\u{FEFF}')
+  expect last_line_with("The ze{invisible}bra ran.", "93272") == "Zebra"
+  expect last_line_with("An of{invisible}fice.", "633423") == "Office"
+}
+
+test "a zero-width space parts words" {
+  expect last_line_with("The ze\u{200B}bra ran.", "93272") == "Zeasa"
+}
+
 test "the page scrolls to the cursor" {
   expect screen_after("364.".repeat(40) + "228").contains("│ Cat ")
   long = "228 " + "364 ".repeat(150) + "2378"
