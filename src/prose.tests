@@ -50,6 +50,38 @@ test "a text reads the same with soft hyphens anywhere in it" (seed: u64, ending
   expect tokens(hyphenated) == tokens(plain)
 }
 
+// Unicode's category Cf, apart from the zero-width space.
+fn format_characters() -> List<Char> {
+  var found = List<Char>()
+  for code in 0..0x110000 {
+    char = Char.of(u32(code)) else continue
+    if unicode.category(char).label == "Cf" and code != 0x200B { found.push(char) }
+  }
+
+  found
+}
+
+test "a text reads the same with any format character at any place in it" {
+  plain = "Don't go,\r\n \r\ncafe\u{301} r2 'home'; дом.".char_list().map(char => "{char}")
+  expected = tokens(plain.join(""))
+  for char in format_characters() {
+    for at in 0..=plain.size {
+      marked = plain[..at].join("") + "{char}" + plain[at..].join("")
+      expect (char, at, tokens(marked)) == (char, at, expected)
+    }
+  }
+}
+
+test "a text reads the same with any kind of apostrophe, wherever those are" (seed: u64) {
+  var rng = random.new(seed), plain = ""
+  for char in model.prose_of(model.draw_pieces(edit rng)).chars {
+    if rng.below(4) == 0 { plain.add("'") }
+    plain.push_char(char)
+  }
+
+  expect tokens(plain.replace("'", each("’", "\u{2BC}"))) == tokens(plain)
+}
+
 test "any text gives only words that have letters" (text: Text) {
   each_token(text, token => {
     if token is :word(found) { expect not found.letters.is_empty() }
