@@ -33,7 +33,7 @@
 - Reopening a sentence takes back what it taught. Whenever the odds change, every unfinished sentence and the rivals under "This sentence" are read again at once. Words that change in the sentence where the cursor lands are magenta.
 - The readings start with the words that she spelled and the text lacks, oldest first. The others go commonest first, with her sentences counted in, and equals keep the order that the text alone gives them. The earlier of two equally likely readings wins. `×2` counts each use in the sentences that teach, even two in one sentence.
 - While she's writing, `-` sets the cursor's sentence aside or brings it back, and a notice says which. It stays set aside through reopening, ending and a restart, until it loses its last word. The `~` is only on the page, and not on its rivals or in what's printed.
-- In the text, case and accents are ignored, and it's read as if its soft hyphens weren't there. A full stop, `!`, `?`, `…` or a blank line ends a sentence. Words aren't a pair across `;`, `:`, a parenthesis, a number or a word that the keys can't type. Other marks, such as commas and quotation marks, are passed over.
+- In the text, case and accents are ignored, and `’` and U+02BC are apostrophes. It's read as if Unicode's format characters (category Cf), such as soft hyphens, weren't there, apart from U+200B, which parts words. A full stop, `!`, `?`, `…` or a blank line ends a sentence. Words aren't a pair across `;`, `:`, a parenthesis, a number or a word that the keys can't type. Other marks, such as commas and quotation marks, are passed over.
 - A text that isn't UTF-8, or has no words, is refused.
 - Spelling chooses letters for the keys that were pressed, and never changes the keys. Typing a letter takes away an apostrophe just after it, so a word that's typed out has only those that she types. Turning a letter leaves them.
 - Typing the last letter of a spelling, or moving on from it, takes her past the word's end, where no letter or key is marked and she can go no further. Backspace or ← returns to the last letter. A letter, an apostrophe, `2` to `9`, ↑ or ↓ changes nothing there, a notice says why, and the help doesn't offer them.

@@ -2,8 +2,8 @@
 import unicode
 import ./word { Word }
 
-// This only marks where a word may be broken at the end of a line.
-const soft_hyphen = '\u{AD}'
+const zero_width_space = '\u{200B}'
+const modifier_apostrophe = '\u{2BC}'
 
 pub type Token =
   | word(Word)
@@ -13,10 +13,11 @@ pub type Token =
 // Calls `visit` with each token, in order.
 pub fn each_token(text: Str, visit: fn(Token)) {
   var run = "", is_line_blank = true
-  for char in text.chars {
-    if char == soft_hyphen { continue }
+  for written in text.chars {
+    if is_ignored(written) { continue }
+    char = if written == '’' or written == modifier_apostrophe { '\'' } else { written }
     if is_in_word(char) {
-      run.push_char(if char == '’' { '\'' } else { char })
+      run.push_char(char)
     } else {
       end_run(edit run, visit)
       if char is '.' | '!' | '?' | '…' or (char == '\n' and is_line_blank) { visit(:sentence_end) }
@@ -29,8 +30,13 @@ pub fn each_token(text: Str, visit: fn(Token)) {
   end_run(edit run, visit)
 }
 
+// A format character, such as a soft hyphen, only says how to lay out the text around it.
+fn is_ignored(char: Char) -> Bool {
+  unicode.category(char) is :format and char != zero_width_space
+}
+
 fn is_in_word(char: Char) -> Bool {
-  char is '\'' | '’' or unicode.is_letter(char) or char.is_digit() or is_accent(char)
+  char == '\'' or unicode.is_letter(char) or char.is_digit() or is_accent(char)
 }
 
 fn is_number(char: Char) -> Bool {

@@ -33,7 +33,7 @@ test "a number separates its neighbors, however it's written" {
 test "only a letter, a number or one of eight marks comes between two words" {
   for code in 0..0x20000 {
     char = Char.of(u32(code)) else continue
-    is_word_or_number = unicode.category(char).label[0] is 'L' | 'N'
+    is_word_or_number = unicode.category(char).label[0] is 'L' | 'N' and char != '\u{2BC}'
     parts_them = is_word_or_number or ".!?…;:()".chars.has(char)
     expect (char, tokens("go {char} home") != "go home") == (char, parts_them)
   }
