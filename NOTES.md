@@ -1,7 +1,7 @@
 # Notes
 
 ## Open questions about the spec
-- The ticket on taking a rival says that any rival with the same keys can be taken, but doesn't speak of pins or ended sentences. Rules 3 and 4 outrank it, so a rival that would change a pinned word or an ended sentence is refused. Should taking one count as replacing her pins, or as reopening the sentence?
+None.
 
 ## Rules that must always hold
 1. Every word that I'm offered, in my sentence, among its choices or in a rival, matches exactly the keys that I pressed for it.
@@ -49,7 +49,7 @@
 - In the pane, Space or `0` takes the selected rival's words as the cursor's sentence, and she's back to writing with the cursor where it was. The rival's mark isn't taken, and what's set aside, collected or kept stays as it is.
 - Taking pins the words that change, and leaves her own pins. Any other word is pinned only if the sentence would read otherwise without that pin. A word that's no longer known is taken like any other, and stays unknown.
 - A sentence that already reads as the rival does is left as it is, even if it has ended, and she's back to writing.
-- If a rival can't be taken, she stays on it, and a notice gives the first reason that applies: it has other keys or the sentence has no words, the sentence has ended, or it would change a pinned word.
+- Taking a rival doesn't count as replacing a pin or as reopening a sentence. If a rival can't be taken, she stays on it, and a notice gives the first reason that applies: it has other keys or the sentence has no words, the sentence has ended, or it would change a pinned word.
 - When the notes are loaded, ended sentences teach and unfinished ones are read again, with whichever text was given. In a file from before `-`, nothing is set aside.
 - A file that doesn't hold notes is refused and left alone, and so is one with a rival that doesn't have the keys of the words that were meant.
 - Until she changes her notes, the file isn't touched. From then on, quitting gives exit code 0 only if the file holds them. If another program removes it, it's written again. If another program changes it, it isn't overwritten: she's warned at her next key or when she quits, the notes are printed, and the exit code is 1.
