@@ -30,15 +30,21 @@ Your notes, your own words and your rivals are saved as you write, in notepad.js
 | Home, End | Goes to the start of the sentence, or the end of the notes |
 | ↑ ↓ | Pins another reading of the word |
 | Enter | Pins or unpins the word. In an ended sentence, reopens it |
-| `*` or `#` | Spells out the word. Press a letter's key until it's right, Space for the next letter, and Enter to learn the word |
+| `*` or `#` | Spells out the word. Press a letter's key until it's right, Space for the next letter, Backspace to go back one, and Enter to learn the word |
 | Delete | Forgets the word, if it's one that you spelled. It stays wherever it's pinned, in ended sentences, and in collected and kept rivals |
 | `-` | Sets the sentence aside, so that it teaches nothing, or brings it back |
-| Tab | Goes to the rivals and back. There, Space or `0` takes one as your sentence, Enter keeps it and Backspace lets it go |
+| Tab | Goes to the rivals and back. There, Space or `0` takes one as your sentence, Enter keeps it and Backspace lets it go. If you let go of the last, you stay there until Tab or Esc |
 | Esc | Quits |
 
-A word is cyan while it can still change, magenta when it just has, yellow and underlined when it's pinned, and red when it's only a guess.
+A word is cyan while it can still change, magenta when it just has, yellow and underlined when it's pinned, and red when it's only a guess. A guess follows the known word whose keys agree with yours for longest, whether the text has it or you spelled it.
 
-The keys type only the letters a to z, and accents in the text are ignored. A word with any other letter, such as ß, æ or ø, is passed over, so it's never offered.
+## Limits
+- The keys type only the letters a to z, and accents in the text are ignored. A word with any other letter, such as ß, æ or ø, is passed over, so it's never offered.
+- A word can't end in an apostrophe.
+- Alt with a key counts as Esc and then that key, so it can quit.
+- Nothing more is saved while another program's change is in the notes file.
+- The end of a rival that's taller than the pane can't be seen.
+- The text must be UTF-8 with LF or CRLF line ends, and a word that's hyphenated across lines counts as two.
 
 ## Taking a rival
 If the pane has the sentence that you meant, press Tab, choose it, and press Space or `0`. The cursor's sentence then reads as the rival does, and you're back to writing where you were. The words that change are pinned, and any other is pinned only if it would change without that. The rival's mark isn't taken.
@@ -66,6 +72,8 @@ These hold after any key, while you're writing, spelling or looking at the rival
 9. **Only `-` sets a sentence aside or brings it back,** and only the one with the cursor, though one that loses its last word is no longer aside.
 10. **A rival is taken whole, or not at all.** In the pane, Space or `0` takes the selected rival if the cursor's sentence has words, the rival has the same keys, and no pinned word or ended sentence would change. If not, your notes don't change and you stay on the rival. Once it's taken, the sentence has the rival's words, those that changed are pinned, and you're back to writing. A sentence that already reads that way is left as it is. That the other words gain no needless pin is only tested.
 11. **Taking a rival changes only the cursor's sentence.** The keys that you pressed, the cursor, the other sentences and the collected and kept rivals stay as they are.
+12. **While you're spelling, Backspace returns you to the letter that you just typed,** even the last. A letter that's on the marked key takes that place and moves you one on, and Backspace or ← moves you one back without changing the word. Past the last letter, no key changes the spelling's word. The notice there is only tested.
+13. **Only Tab, Esc or taking a rival returns you from the pane to writing.** Tab and Esc always do, and with no rival selected, no other key does anything. That none is selected just when the pane is empty is only tested.
 
 In rules 5 and 10, it's only tested that the selected rival is the one that you moved to in the pane.
 
@@ -88,6 +96,9 @@ The proofs don't cover reading the keyboard or drawing the screen, and they don'
 - **That each key does its job.** Rules 3 to 6, 8 and 9 only say what a key can't do. Drawn keys are pressed, with saving and loading in between, and each word's keys, the pins, your own words, the rules above and the page's colors are checked after every one. Where the cursor goes, and which reading or letter comes next, are tested by examples.
 - **That a forgotten word leaves no trace.** After drawn spellings and forgettings, the offers, their order and the odds are compared with those of a notepad that never had the word.
 - **That the odds depend only on what teaches now.** After drawn lessons, reopenings, spellings and forgettings, the offers, their order and the odds are compared with those of the slow model, which works them out afresh each time. So they are after each drawn key.
+- **That a guess follows the nearest known word.** Guesses are compared with the slow model's, after drawn spellings and forgettings of long words that begin alike, and after each drawn key.
+- **That invisible characters lose no word.** Each of Unicode's format characters but U+200B, which parts words, is tried at every place in a sample text. Drawn texts are read with each kind of apostrophe.
+- **That the selected rival is in view.** After drawn resizes and keys, it shows whole or fills the pane from its start, in any window of at least 20 columns and 3 rows.
 - **That taking a rival adds no needless pin.** With drawn texts, pins and rivals, a word that didn't change has gained a pin only if unpinning it changes the reading. The notice for a rival that can't be taken is tested too.
-- **Speed.** With 10,000 ended sentences of ten words and a text as long as a novel, a script checks that it starts within a second, and that typing, ending, reopening, `-`, spelling, Delete and taking a rival each take under a tenth of one.
-- **The rest:** which guess is shown, which rivals are found, how they rank and which is collected, that a word comes out as you spell it, the screen, and the file. That includes a kill, a failing disk, another program changing the file, and two copies that save at once.
+- **Speed.** With 10,000 ended sentences of ten words and a text as long as a novel that has a word of 200,000 letters, a script checks that it starts within a second, and that typing, ending, reopening, `-`, spelling, Delete and taking a rival each take under a tenth of one.
+- **The rest:** which rivals are found, how they rank and which is collected, that a word comes out as you spell it, the screen, and the file. That includes a kill, a failing disk, another program changing the file, and two copies that save at once.
