@@ -1,6 +1,6 @@
-// Presses drawn keys with drawn texts, and checks the rules of NOTES.md after each key.
-// What a key should do is worked out here on plain strings. Only the cursor and the mode are
-// taken from the program.
+// Presses drawn keys with drawn texts, and checks the rules after each key. Comments cite them by
+// their names in NOTES.md. What a key should do is worked out here on plain strings. Only the
+// cursor and the mode are taken from the program.
 import random { Rng }
 import extra/tui { Style }
 import ./helpers { lexicon_of }
@@ -31,7 +31,7 @@ fn lines_of(state: App) -> List<Line> {
   })
 }
 
-// Blanks the words that are free to change, which rule 2 judges.
+// Blanks the words that are free to change, which "Likeliest reading" judges.
 fn settled(take lines: List<Line>) -> List<Line> {
   for edit line in lines {
     for edit each in line.words {
@@ -138,7 +138,7 @@ fn why_not_taken(line: Line, wanted: [Text]) -> Str {
   ""
 }
 
-// Rules 12 and 13. A word that doesn't change gains a pin only if unpinning it spoils the reading.
+// "Taking a rival". A word that doesn't change gains a pin only if unpinning it spoils the reading.
 fn take_rival(edit line: Line, rival: Str, before: App, after: App) {
   expect after.pad.line == before.pad.line and after.pad.spot == before.pad.spot
   wanted = rival.words().map(each => copy each)
@@ -173,12 +173,12 @@ fn Expected.reload(edit self, edit state: App, edit rng: Rng) {
 }
 
 fn Expected.check(edit self, state: App) {
-  // Rules 3, 4, 7 and 11, and that each word has the keys that were pressed for it.
+  // "Pins" and "Ended sentences", and that each word has the keys that were pressed for it.
   lines = lines_of(state)
   expect settled(lines) == settled(@lines)
   @lines = lines
 
-  // Rules 1 and 2.
+  // "Matching keys" and "Likeliest reading".
   for line in @lines {
     expect line.words.all(each => digits_of(each.text) == each.digits)
     if line.mark.is_empty() {
@@ -186,13 +186,14 @@ fn Expected.check(edit self, state: App) {
     }
   }
 
-  // Rule 16, in every unfinished sentence.
+  // "Guesses", in every unfinished sentence.
   for line in @lines.filter(line => line.mark.is_empty()) {
     for each in line.words {
       expect each.is_pinned or @odds.knows(each.text) or each.text == @odds.guess(each.digits)
     }
   }
 
+  // "Matching keys" and "Pins", in the rivals.
   current = @lines[state.pad.line].words
   for (shelf, rival) in state.pane_entries() {
     expect rival.words.map(each => digits_of(plain(each)))
@@ -205,14 +206,14 @@ fn Expected.check(edit self, state: App) {
     }
   }
 
-  // Rule 5.
+  // "Kept rivals".
   expect state.album.kept.map(rival => phrase(rival.words)) == @kept
 
-  // Rule 6.
+  // "Known words".
   expect state.known.spelled.keys().map(own => plain(own)) == @spelled
   for own in state.known.spelled { expect state.known.offers(own.keys()).has(own) }
 
-  // Rules 9 and 10, for the words of the cursor's sentence. The model has no memory of past keys.
+  // "Odds" and "Known words", for the cursor's sentence. The model has no memory of past keys.
   var previous = "."
   for next in current {
     shown = helpers.word_for(next.text)
