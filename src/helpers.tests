@@ -17,13 +17,13 @@ pub fn lexicon_of(text: Str) -> Lexicon { Lexicon.new(Corpus.learn(text)) }
 
 // These share their keys: good, home, gone and hood; book, cook and cool; cat and bat; go and in;
 // he and if.
-pub fn small_lexicon() -> Lexicon {
-  lexicon_of("""
-    Good dog. Good dog. Good book. Home is best. Home is where the cat is. Go home. Go home.
-    The cook is in. The cat is cool. The cat is in the hood. The bat has gone. He is in.
-    If the cook has gone, he is home.
-    """)
-}
+pub const small_text = """
+  Good dog. Good dog. Good book. Home is best. Home is where the cat is. Go home. Go home.
+  The cook is in. The cat is cool. The cat is in the hood. The bat has gone. He is in.
+  If the cook has gone, he is home.
+  """
+
+pub fn small_lexicon() -> Lexicon { lexicon_of(small_text) }
 
 // Presses the keys for these words, one at a time.
 pub fn sentence_for(known: Lexicon, typed: Str) -> Sentence {

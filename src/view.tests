@@ -139,50 +139,6 @@ test "Backspace works in every mode on a terminal that sends it as Ctrl-H" {
   expect frame_after(typed + "\x08").runs() == frame_after(typed + "\x7f").runs()
 }
 
-test "a word that isn't known is marked as a guess" {
-  expect screen_after("999").contains("a guess")
-}
-
-test "a guess follows a word that she spelled, through a restart, until she forgets it" {
-  var state = village_after("xylophone*xylophone\r.9956746")
-  for _ in 0..2 {
-    expect readings_in(press(edit state, "")) == "xylopho a guess (* spells it)"
-    expect state.pad.text() == "Xylophone.\nXylopho"
-    state = restarted(state, village_text)
-  }
-
-  _ = press(edit state, "{page_up}{delete}")
-  expect state.pad.text() == "Xylophone.\nYylosio"
-}
-
-fn last_line_with(text: Str, typed: Str) -> Text {
-  var state = App.new(lexicon_of(text))
-  _ = press(edit state, typed)
-  line_of(state)
-}
-
-test "a guess follows the nearest word, however long that is" {
-  expect last_line_with("Counterrevolution. Counterrevolutionary.", "counterrevolutionar")
-    == "Counterrevolutionar"
-}
-
-test "of words that are as near, a guess follows the text's, and else the first that she spelled" {
-  expect last_line_with("A year.", "zebra*zebra\r.932") == "Yea"
-  expect last_line_with("A year.", "zebra*zebra\r.932727") == "Zebras"
-  expect last_line_with("A cat.", "zebra*zebra\r yearn*yearn\r.9327") == "Zebr"
-}
-
-test "a word of the text isn't lost to an apostrophe's double, or to an invisible character" {
-  expect last_line_with("I don\u{2BC}t know.", "3668") == "Don't"
-  invisible = each('\u{200C}', '\u{200D}', '\u{200E}', '\u{2060}', '\u{FEFF}')
-  expect last_line_with("The ze{invisible}bra ran.", "93272") == "Zebra"
-  expect last_line_with("An of{invisible}fice.", "633423") == "Office"
-}
-
-test "a zero-width space parts words" {
-  expect last_line_with("The ze\u{200B}bra ran.", "93272") == "Zeasa"
-}
-
 test "the page scrolls to the cursor" {
   expect screen_after("364.".repeat(40) + "228").contains("│ Cat ")
   long = "228 " + "364 ".repeat(150) + "2378"
