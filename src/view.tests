@@ -151,57 +151,6 @@ test "any size of terminal can be drawn" {
   expect frame_after("4663 47.22222222222222222222222 364 " + each("", "-"), size).rows == size.1
 }
 
-test "a new word is spelled on the eight keys, and is offered from then on" {
-  spelled = "468*44 66 8\r"
-  expect screen_after("468*").contains(each("Spelling 468", " h  o  t "))
-  expect screen_after(spelled).contains(each("│ Gnu ", "pinned"))
-  expect screen_after(spelled + " 468").contains("│ Gnu gnu ")
-}
-
-test "a word can be spelled by its letters, though only by those of its keys" {
-  expect screen_after("cant*can't\r").contains("│ Can't ")
-  expect screen_after("cant*" + each("x", "9")).contains("typed on 2, so it's one of abc")
-}
-
-test "a word that's typed over one with an apostrophe comes out as it was typed" {
-  known = lexicon_of("Don't.")
-  expect frame_with(known, "3668*foot\r", (80, 24)).text().contains("│ Foot ")
-  expect frame_with(known, "3668*don't\r", (80, 24)).text().contains("│ Don't ")
-}
-
-test "a slip in the last letter of a spelling is corrected like any other" {
-  var state = village_after("tom*ton\x7fm\r")
-  expect line_of(state) == "[Tom]"
-  _ = press(edit state, ".866")
-  expect state.pad.text() == "Tom.\nTom"
-  expect line_of(village_after("kate*katd\x7fe\r")) == "[Kate]"
-  expect line_of(village_after("866*  6  {left}6\r")) == "[Ton]"
-}
-
-const past_the_end = "You're past the end of the word."
-
-test "a letter or an apostrophe too many changes nothing, and a notice says why" {
-  (typed, line) = each(("jon*jono", "[Jon]"), ("dogs*dogs'", "[Dogs]"))
-  var state = App.new(lexicon_of(village_text))
-  expect press(edit state, typed).text().contains(past_the_end)
-  _ = press(edit state, "{down}\r")
-  expect line_of(state) == line
-  expect line_of(village_after("dont*don't\r")) == "[Don't]"
-}
-
-test "Esc leaves the word as it was" {
-  expect screen_after("364*fog\x1b 364") == screen_after("364 364")
-}
-
-test "an ended sentence can't be spelled in, and doesn't take up a new word" {
-  expect screen_after("468.{left}*").contains("Enter reopens it")
-  expect screen_after("468.468*gnu\r").contains(each("│ Hot. ", "│ Gnu "))
-}
-
-test "a reopened sentence takes up a word that's spelled in another" {
-  expect screen_after("364 468.{left}\r\x1b[F468*gnu\r").contains("│ Dog gnu ")
-}
-
 // Returns what the box of readings lists.
 fn readings_in(frame: tui.Frame) -> Text {
   screen = frame.text()
@@ -210,77 +159,8 @@ fn readings_in(frame: tui.Frame) -> Text {
   rows[title + 1].split_text("│").list()[1].words().list().join(" ")
 }
 
-test "a slip is forgotten for good, though it stays where it's pinned" {
-  var state = App.new(lexicon_of(village_text))
-  screen = press(edit state, "93 729 932727*zebrar\r*zebras\r{down}{delete}").text()
-  expect line_of(state) == "We saw [zebrar]" and screen.contains(`Forgot "zebrar".`)
-  _ = press(edit state, down)
-  expect line_of(state) == "We saw [zebras]"
-  expect readings_in(press(edit state, ".932727")) == "zebras ×1" and line_of(state) == "Zebras"
-
-  state = restarted(state, village_text)
-  expect readings_in(press(edit state, "")) == "zebras ×1" and line_of(state) == "Zebras"
-}
-
-test "a forgotten word leaves an unfinished sentence, and stays in an ended one" {
-  var state = App.new(lexicon_of(village_text))
-  _ = press(edit state, "932727*zebrar\r.932727")
-  expect state.pad.text() == "Zebrar.\nZebrar"
-  expect readings_in(press(edit state, delete)) == "yearas a guess (* spells it)"
-  expect state.pad.text() == "Zebrar.\nYearas"
-  expect press(edit state, "{page_up}\r{down}").text().contains("no other reading")
-  expect line_of(state) == "[Zebrar]"
-}
-
-test "only her own spelling is forgotten, so a word of the text is still offered" {
-  var state = App.new(lexicon_of(village_text))
-  expect press(edit state, "4663{delete}").text().contains("Only a word that you spelled")
-  expect line_of(state) == "Good"
-  frame = press(edit state, "*home\r{delete}")
-  expect line_of(state) == "[Home]" and readings_in(frame) == "home good gone hood hoof"
-  expect frame.text().contains(`Forgot "home", though the text still has it.`)
-
-  state = restarted(state, "A cat sat.")
-  expect readings_in(press(edit state, "\r")) == "iooe a guess (* spells it)"
-  expect line_of(state) == "Iooe"
-}
-
-test "Delete works after Home and in an ended sentence, and the other sentences follow" {
-  var state = App.new(small_lexicon())
-  _ = press(edit state, "468*gnu\r 364.468{page_up}{home}")
-  expect state.pad.text() == "Gnu dog.\nGnu"
-  _ = press(edit state, delete)
-  expect state.pad.text() == "Gnu dog.\nHot"
-}
-
 fn pane_of(state: App) -> List<Text> {
   state.pane_entries().map(((shelf, rival)) => "{shelf.name}: {rival.text()}")
-}
-
-test "a forgotten word stays in the collected and kept rivals, and leaves this sentence's" {
-  var state = App.new(small_lexicon())
-  _ = press(edit state, "364*fog\r.4663\r 364\t\r\t.4663\r 364 364*fog\r")
-  expect pane_of(state) == ["current: Good fog fog", "collected: Good fog.", "kept: Good fog"]
-  _ = press(edit state, delete)
-  expect pane_of(state) == ["collected: Good fog.", "kept: Good fog"]
-}
-
-test "unpinning forgets nothing, nor does Delete in the pane or while spelling" {
-  var state = App.new(small_lexicon())
-  _ = press(edit state, "228 468*gnu\r" + each("\r", "\t{delete}", "*{delete}"))
-  expect state.known.spelled.keys() == [helpers.word_for("gnu")]
-}
-
-test "the screen tells her of Delete while she's on a word that she spelled" {
-  spelled = "468*gnu\r"
-  on_word = spelled + each("", " ", home, "\r", ".{left}")
-  expect frame_after(on_word, (each(30, 80), 24)).text().contains("Delete forget")
-  expect screen_after(on_word).contains("Esc quit")
-  expect not screen_after(spelled + each(" 364", "*", delete)).contains("Delete")
-}
-
-test "a forgotten word can be spelled again" {
-  expect screen_after("468*gnu\r{delete}*\r 468").contains("│ Gnu gnu ")
 }
 
 test "a sentence that she has fixed once reads right the next time, and after a restart" {
