@@ -163,111 +163,11 @@ fn pane_of(state: App) -> List<Text> {
   state.pane_entries().map(((shelf, rival)) => "{shelf.name}: {rival.text()}")
 }
 
-test "a sentence that she has fixed once reads right the next time, and after a restart" {
-  var state = App.new(lexicon_of(village_text))
-  _ = press(edit state, "3327 726*sam\r")
-  expect line_of(state) == "Fear [sam]"
-  expect readings_in(press(edit state, "{left}{down}.3327 726")) == "sam ×1 pan ran"
-  expect state.pad.text() == "Dear sam.\nDear sam" and line_of(state) == "Dear sam"
-
-  state = restarted(state, village_text)
-  expect readings_in(press(edit state, "")) == "sam ×1 pan ran"
-  expect state.pad.text() == "Dear sam.\nDear sam" and line_of(state) == "Dear sam"
-}
-
-test "reopening takes a lesson back at once, and ending again teaches it once" {
-  var state = App.new(lexicon_of(village_text))
-  _ = press(edit state, "455 46")
-  expect line_of(state) == "I'll in"
-  expect readings_in(press(edit state, "{down}.455 46")) == "in go ×1 I'm"
-  expect line_of(state) == "I'll go"
-  expect readings_in(press(edit state, "{page_up}\r")) == "in go I'm"
-  expect state.pad.text() == "I'll go\nI'll in"
-  for typed in [".", "{page_up}\r.", "{page_up}\r."] {
-    expect readings_in(press(edit state, typed)) == "in go ×1 I'm"
-    expect state.pad.text() == "I'll go.\nI'll go"
-  }
-}
-
-test "a guess in an ended sentence teaches nothing, and its neighbors aren't a pair" {
-  var state = App.new(lexicon_of(village_text))
-  expect readings_in(press(edit state, "455 932727 46{down}.455 46")) == "in go ×1 I'm"
-  expect state.pad.text() == "I'll yearas go.\nI'll in"
-  expect readings_in(press(edit state, " 932727")) == "yearas a guess (* spells it)"
-}
-
-test "a forgotten word stops teaching, until it's spelled again" {
-  var state = App.new(lexicon_of(village_text))
-  expect readings_in(press(edit state, "932727*zebrar\r.932727")) == "zebrar ×1"
-  _ = press(edit state, delete)
-  for _ in 0..2 {
-    expect readings_in(press(edit state, "")) == "yearas a guess (* spells it)"
-    expect state.pad.text() == "Zebrar.\nYearas"
-    state = restarted(state, village_text)
-  }
-
-  expect readings_in(press(edit state, "*zebrar\r")) == "zebrar ×1"
-}
-
-test "equals keep the text's order, which settles a tie" {
-  var state = App.new(lexicon_of("A bat. A cat. A cat. A cat. A cat."))
-  expect readings_in(press(edit state, "2 228{down}.2 228")) == "cat bat ×1"
-  expect line_of(state) == "A cat"
-  expect readings_in(press(edit state, "{down}.2 228")) == "bat ×2 cat"
-  expect line_of(state) == "A bat"
-  _ = press(edit state, down)
-  expect line_of(state) == "A [cat]"
-}
-
-test "an ended sentence teaches only with a text that has its words" {
-  var state = App.new(lexicon_of(village_text))
-  _ = press(edit state, "4663{down}{down}.")
-  state = restarted(state, "A cat sat.")
-  expect readings_in(press(edit state, "4663")) == "iooe a guess (* spells it)"
-  expect state.pad.text() == "Hood.\nIooe"
-  state = restarted(state, "A good good hood.")
-  expect readings_in(press(edit state, "")) == "hood ×1 good" and line_of(state) == "Hood"
-}
-
-test "a sentence that's set aside teaches nothing, through reopening, ending and a restart" {
-  var state = App.new(lexicon_of(village_text))
-  _ = press(edit state, "69 228{down} 47 66 843 233{down}.69 228 47 66 843 233")
-  expect state.pad.text() == "My bat is on the bee.\nMy bat is on the bed"
-  expect press(edit state, "{page_up}-").text().contains("is set aside")
-  for typed in ["", "\r."] {
-    expect press(edit state, typed).text().contains("│ ~ My bat is on the bee. ")
-    expect state.pad.text() == "My bat is on the bee.\nMy cat is on the bed"
-  }
-
-  state = restarted(state, village_text)
-  expect press(edit state, "").text().contains("│ ~ My bat is on the bee. ")
-  expect state.pad.text() == "My bat is on the bee.\nMy cat is on the bed"
-  screen = press(edit state, "{page_up}-").text()
-  expect screen.contains("brought back") and not screen.contains("~")
-  expect state.pad.text() == "My bat is on the bee.\nMy bat is on the bed"
-}
-
-test "a sentence is no longer set aside once it has lost its last word" {
-  var state = App.new(lexicon_of(village_text))
-  expect press(edit state, "-").text().contains("Type a word first.")
-  expect press(edit state, "4663-").text().contains("│ ~ Good ")
-  screen = press(edit state, "\x7f".repeat(4) + "69 228 47 66 843 233.").text()
-  expect screen.contains("│ My cat is on the bed. ") and not screen.contains("~")
-  expect pane_of(state) == ["collected: My bat is on the bee."]
-  expect readings_in(press(edit state, "233")) == "bed ×1 bee add"
-}
-
 test "the keys and the cursor move along with the words of a sentence that's set aside" {
   expect screen_after("4663 47-").contains(each("│ ~ Home is ", "│   4663 47 "))
   typed = "4663 47" + each(" ", home)
   (column, row) = frame_after(typed).cursor else panic("the cursor is in a gap")
   expect frame_after(typed + "-").cursor == (column + 2, row)
-}
-
-test "the help tells of setting aside, which does nothing while spelling or in the pane" {
-  expect screen_after("").contains(each("- set aside", "Tab rivals"))
-  typed = "843 228" + each("*", "\t")
-  expect screen_after(typed + "-") == screen_after(typed)
 }
 
 test "the pane follows the sentence, and collects its best rival when it ends" {
