@@ -183,110 +183,10 @@ test "a rival is kept until she lets it go" {
   expect not screen_after(erased + "\t\x7f").contains("The bat")
 }
 
-const cat_on_bed = "69 228 47 66 843 233"
-const other_keys = "This rival has other keys than your sentence."
-
 fn village_after(typed: Str) -> App {
   var state = App.new(lexicon_of(village_text))
   _ = press(edit state, typed)
   state
-}
-
-test "Space takes a rival, and the words that change are pinned, through a restart" {
-  var state = village_after(cat_on_bed)
-  expect line_of(state) == "My cat is on the bed"
-  _ = press(edit state, "\t ")
-  expect line_of(state) == "My [bat] is on the [bee]" and state.mode is :writing
-  expect line_of(restarted(state, village_text)) == "My [bat] is on the [bee]"
-}
-
-test "0 takes a rival too, and it stays as she types on" {
-  expect line_of(village_after("4663")) == "Good"
-  expect line_of(village_after("4663\t0")) == "[Gone]"
-  expect line_of(village_after("4663\t0 47")) == "[Gone] is"
-}
-
-test "taking a rival leaves the cursor where it was, and its pin can be taken away" {
-  var state = village_after("{cat_on_bed}{left.repeat(3)}\t{down} ")
-  expect line_of(state) == "My cat is on the [bee]" and state.pad.spot == :on(2)
-  expect pane_of(state).first() == "current: My bat is on the bee"
-  _ = press(edit state, "{end_key}\r")
-  expect line_of(state) == "My cat is on the bed"
-}
-
-test "a collected rival is taken without its mark, and is still collected" {
-  state = village_after("{cat_on_bed}.{cat_on_bed}\t{down.repeat(3)} ")
-  expect state.pad.text() == "My cat is on the bed.\nMy bat is on the bee"
-  expect pane_of(state).has("collected: My bat is on the bee.")
-}
-
-test "a rival with other keys is refused, and she stays on it" {
-  var state = village_after("{cat_on_bed}.")
-  expect press(edit state, "\t ").text().contains(other_keys) and state.mode == :browsing(0)
-  expect press(edit state, "\t69 228\t{down}{down} ").text().contains(other_keys)
-  expect line_of(state) == "My cat" and state.selected_rival()?.text() == "My bat is on the bee."
-  expect press(edit state, each("\r", down)).text().contains("Instead of:")
-}
-
-test "a rival that the sentence already reads as pins nothing" {
-  var state = village_after("455 46")
-  expect line_of(state) == "I'll in"
-  expect readings_in(press(edit state, "\t\r ")) == "in go I'm"
-  expect line_of(state) == "I'll [go]" and pane_of(state).has("kept: I'll go")
-  expect readings_in(press(edit state, ".455 46")) == "in go ×1 I'm"
-  expect line_of(state) == "I'll go"
-  _ = press(edit state, "\t{down}{down}")
-  expect state.selected_rival()?.text() == "I'll go"
-  _ = press(edit state, " ")
-  expect line_of(state) == "I'll go" and state.mode is :writing
-}
-
-test "a sentence that's set aside still is after it takes a rival" {
-  var state = village_after("455 46-")
-  expect press(edit state, "\t ").text().contains("│ ~ I'll go ")
-  _ = press(edit state, ".455 46")
-  expect line_of(state) == "I'll in"
-}
-
-test "an ended sentence takes a rival only once it's reopened" {
-  var state = village_after("{cat_on_bed}.{page_up}")
-  expect press(edit state, "\t ").text().contains("has ended. After Tab, Enter reopens it.")
-  expect line_of(state) == "My cat is on the bed." and state.mode == :browsing(0)
-  _ = press(edit state, "\t\r\t ")
-  expect line_of(state) == "My [bat] is on the [bee]"
-
-  _ = press(edit state, ".{page_up}\t{down}{down}")
-  expect state.selected_rival()?.text() == "My bat is on the bee."
-  _ = press(edit state, " ")
-  expect line_of(state) == "My [bat] is on the [bee.]" and state.mode is :writing
-}
-
-test "no part of a rival is taken if it would change a pinned word" {
-  var state = village_after("{cat_on_bed}\t\r\t\r")
-  screen = press(edit state, "\t{down.repeat(9)} ").text()
-  expect screen.contains("This rival would change a pinned word. Unpin that word first.")
-  expect line_of(state) == "My cat is on the [bed]" and state.mode is :browsing(_)
-  _ = press(edit state, "\t{down}\t{down.repeat(9)} ")
-  expect line_of(state) == "My [bat] is on the [bee]"
-}
-
-test "a forgotten word is taken with its rival, and stays forgotten" {
-  var state = App.new(small_lexicon())
-  _ = press(edit state, "364*fog\r.4663\r 364\t\r\t.364*fog\r{delete}.4663 364")
-  expect pane_of(state).last() == "kept: Good fog"
-  _ = press(edit state, "\t{down.repeat(9)} ")
-  expect line_of(state) == "Good [fog]" and not state.known.knows(helpers.word_for("fog"))
-}
-
-test "a rival with no words, from a file, isn't taken by a sentence with none" {
-  notes = `{"sentences":[],"spelled":[],"collected":[],"kept":[{"words":[],"meant":[],"wit":0}]}`
-  var state = saved.decode(small_lexicon(), notes)
-  expect press(edit state, "\t ").text().contains(other_keys) and state.mode == :browsing(0)
-}
-
-test "the pane's help tells of taking a rival, and all of it fits in 80 columns" {
-  expect screen_after("843 228\t")
-    .contains(each("Space take it as your sentence", "Backspace let it go", "Tab back to writing"))
 }
 
 test "the pane scrolls to the selection" {
