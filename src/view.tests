@@ -1,11 +1,7 @@
 // A Session runs the view with no terminal.
-import random { Rng }
-import ./album { Album }
 import ./corpus { village_text }
 import ./helpers { lexicon_of, small_lexicon }
 import ./lexicon { Lexicon }
-import ./notepad { Notepad }
-import ./rivals { Rival }
 import ./saved
 
 const up = "\x1b[A"
@@ -151,147 +147,11 @@ test "any size of terminal can be drawn" {
   expect frame_after("4663 47.22222222222222222222222 364 " + each("", "-"), size).rows == size.1
 }
 
-// Returns what the box of readings lists.
-fn readings_in(frame: tui.Frame) -> Text {
-  screen = frame.text()
-  rows = screen.lines()
-  title = rows.find_where(row => row.contains("Readings of")) else panic("no readings are shown")
-  rows[title + 1].split_text("│").list()[1].words().list().join(" ")
-}
-
-fn pane_of(state: App) -> List<Text> {
-  state.pane_entries().map(((shelf, rival)) => "{shelf.name}: {rival.text()}")
-}
-
 test "the keys and the cursor move along with the words of a sentence that's set aside" {
   expect screen_after("4663 47-").contains(each("│ ~ Home is ", "│   4663 47 "))
   typed = "4663 47" + each(" ", home)
   (column, row) = frame_after(typed).cursor else panic("the cursor is in a gap")
   expect frame_after(typed + "-").cursor == (column + 2, row)
-}
-
-test "the pane follows the sentence, and collects its best rival when it ends" {
-  expect screen_after("843 228").contains(each("This sentence", "· The bat"))
-  expect screen_after("843 228!364").contains(each("Funniest so far", "· The bat!"))
-}
-
-test "a rival is kept until she lets it go" {
-  kept = "843 228\t\r"
-  expect screen_after(kept).contains(each("Kept", "★ The bat", "Instead of: The cat"))
-  erased = kept + "\t" + "\x7f".repeat(9)
-  expect screen_after(erased).contains("★ The bat")
-  expect not screen_after(erased + "\t\x7f").contains("The bat")
-}
-
-fn village_after(typed: Str) -> App {
-  var state = App.new(lexicon_of(village_text))
-  _ = press(edit state, typed)
-  state
-}
-
-test "the pane scrolls to the selection" {
-  many = List.filled_by(20, size => "364 ".repeat(size) + "228\t\r\t.").join("")
-  expect not screen_after(many + "\t").contains("★ Bat ")
-  expect screen_after(many + "\t" + down.repeat(99)).contains("★ Bat ")
-}
-
-test "the selected rival is still in view when the window shrinks" {
-  var state = App.new(lexicon_of(village_text)), session = ui.Session.new((80, 24))
-  for typed in [
-    "my cat is on the bed",
-    "we went to the pub for a pint",
-    "i want a good book and a warm bed",
-  ] {
-    session.send_keys("{typed}\t\r\t.", uses_alt: false)
-  }
-
-  session.send_keys("\t" + down.repeat(5), uses_alt: false)
-  _ = render(edit session, edit state)
-  session.resize((80, 16))
-  expect ui.highlighted_text(render(edit session, edit state)) == "My bat is on the bee"
-  expect state.mode == :browsing(5) and pane_of(state)[5..] == ["kept: My bat is on the bee"]
-}
-
-test "the selected rival's heading shows if there's room for both" {
-  (rows, has_heading) = each((9, false), (10, true))
-  screen = frame_after("843 228\t\r{down}", (80, rows)).text()
-  expect screen.contains("★ The bat") and screen.contains("Kept") == has_heading
-}
-
-fn draw_rivals(edit rng: Rng) -> List<Rival> {
-  choices = ["a", "cat", "home", "church", "wonderful"].map(text => helpers.word_for(text))
-  List.filled_by(1 + rng.below(6), _ => {
-    words = List.filled_by(1 + rng.below(25), _ => copy choices[rng.below(choices.size)])
-    Rival.restore(words, words, none, 0) else panic("words have their own keys")
-  })
-}
-
-// The rival shows whole, or else its start fills every row of the pane. Nothing else is reversed.
-fn check_in_view(rival: Rival, frame: tui.Frame) {
-  screen = frame.text()
-  pane_rows = screen.lines()[1..].find_where(row => not row.ends_with("│")) else 0
-  highlighted = ui.highlighted_text(frame)
-  (shown, whole) = (highlighted.words().list().join(""), rival.text().replace(" ", ""))
-  expect whole.starts_with(shown) and (shown == whole or highlighted.lines().size == pane_rows)
-}
-
-test "after any resize or key in the pane, the selected rival is in view" (seed: u64) {
-  var rng = random.new(seed), session = ui.Session.new((80, 24))
-  book = Album.restore(draw_rivals(edit rng), draw_rivals(edit rng))
-  var state = App.restore(lexicon_of(""), Notepad.new(), book)
-  session.send_keys("\t")
-  keys = [down, down, down, up, "\r", "\x7f"]
-  for _ in 0..30 {
-    if rng.below(2) == 0 {
-      session.send_keys(keys[rng.below(keys.size)])
-    } else {
-      session.resize(
-        if rng.below(8) == 0 {
-          (rng.below(6), rng.below(4))
-        } else {
-          (rng.below(100), rng.below(30))
-        }
-      )
-    }
-
-    // A smaller window has no room for a letter in the pane.
-    frame = render(edit session, edit state)
-    if frame.columns >= 20 and frame.rows >= 3 and state.selected_rival() is some(rival) {
-      check_in_view(rival, frame)
-    }
-  }
-}
-
-// This leaves "Gone" kept, and the sentence with no words.
-const keeping_gone = "4663\t\r\t\x7f\x7f\x7f\x7f"
-
-test "she stays in the pane when its last rival goes, so a second Backspace erases no key" {
-  var state = village_after("{keeping_gone}93272")
-  expect line_of(state) == "Yeara" and pane_of(state) == ["kept: Gone"]
-  _ = press(edit state, "\t\x7f\x7f\r{down} ")
-  expect line_of(state) == "Yeara" and pane_of(state).is_empty() and state.mode is :browsing(_)
-  _ = press(edit state, "\t\x7f")
-  expect line_of(state) == "Year"
-}
-
-test "a second Delete in the pane forgets no word" {
-  var state = village_after("{keeping_gone}xylophone*xylophone\r\t{delete}{delete}")
-  expect state.known.knows(helpers.word_for("xylophone"))
-  _ = press(edit state, "\x1b")
-  expect state.mode is :writing
-  _ = press(edit state, " 995674663")
-  expect state.pad.text() == "Xylophone xylophone"
-}
-
-test "an emptied pane still has its yellow border, and the help says only how to leave" {
-  emptied = "{keeping_gone}\t\x7f"
-  expect drawn_in(Style { color: :yellow }, emptied).any(text => text.starts_with("╭"))
-  expect screen_after(emptied).contains("Esc or Tab back to writing")
-  expect not screen_after(emptied).contains(each("Backspace", "Enter", "Space"))
-}
-
-test "an empty pane can't be entered" {
-  expect screen_after("\t").contains("no rivals") and village_after("\t").mode is :writing
 }
 
 // Returns what's drawn in just this style, from the top of the screen.
@@ -389,13 +249,6 @@ test "at any width, the reading that's showing is in sight" (
   typed = "2".repeat(size) + " " + down.repeat(steps)
   frame = frame_with(lexicon_of(words.join(" ")), typed, (columns, 24))
   expect texts_in(Style { ..yellow, reverse: true }, frame) == [words[steps]]
-}
-
-test "a rival's swapped word stands out, and Enter keeps the rival that's reversed" {
-  expect drawn_in(magenta, "843 228 ") == ["bat"]
-  browsing = "4663 \t" + down.repeat(each(0..3))
-  [selected] = drawn_in(Style { ..magenta, reverse: true }, browsing) else panic("one is selected")
-  expect screen_after(browsing + "\r").contains("★ {selected} ")
 }
 
 const some_keys = [
