@@ -85,8 +85,10 @@ pub fn Window.drawn_in(self, style: Style) -> List<Text> {
     .filter(text => not text.is_empty())
 }
 
-// The colors of README.md. They're written out again here, so that a slip in the program's shows.
+// The program's styles are written out again here, so that a slip in one of them shows.
 pub const cyan = Style { color: :cyan }
 pub const magenta = Style { color: :magenta, bold: true }
 pub const yellow = Style { color: :yellow, underline: true }
 pub const red = Style { color: :red, italic: true }
+pub const lit_key = Style { color: :cyan, bold: true }
+pub const marked_letter = Style { bold: true, reverse: true }

@@ -1,0 +1,75 @@
+// Typing, going back, pinning, and ending or reopening a sentence.
+import ../corpus { village_text }
+import ../keyboard { backspace, ctrl_h, delete, down, enter, home, left, tab, up }
+import ../window { after, yellow }
+
+test "an earlier word flickers into sense, above its keys" {
+  expect after("4663").screen().contains("│ Good ")
+  expect after("4663 47").screen().contains(each("│ Home is ", "│ 4663 47 ", "good → home"))
+}
+
+test "a letter does no more than press its key" {
+  expect after("HOOF gp").screen() == after("4663047").screen()
+}
+
+test "she goes back and pins a reading" {
+  screen = after("4663 47{left}{down}").screen()
+  expect screen.contains(each("│ Good is ", "Readings of 4663, pinned", "home  good  gone  hood"))
+}
+
+test "after Home, she can fix the first word, or put a new one before it" {
+  var window = after("4663 47{home}", village_text)
+  screen = window.screen()
+  expect screen.contains("Readings of 4663") and screen.contains("home  good  gone  hood")
+  expect window.line() == "Home is"
+  for (typed, line) in [(down, "[Good] is"), (enter, "Home is"), ("*hood{enter}", "[Hood] is")] {
+    window.press(typed)
+    expect window.line() == line
+  }
+
+  window.press("8")
+  expect window.screen().contains("│ 8 4663 47 ")
+}
+
+test "after Home, Enter reopens an ended sentence and pins nothing" {
+  window = after("4663 47.{left}{home}{enter}")
+  expect window.screen().contains("│ 4663 47 ") and window.drawn_in(yellow).is_empty()
+}
+
+test "in an empty notepad, there's no word to work on" {
+  expect after(home + each(enter, down, "*", delete)).screen().contains("Type a word first.")
+}
+
+test "a pinned word that the text lacks gives way to a known word, but not to a guess" {
+  var window = after("4663{down}{down}", village_text)
+  expect window.line() == "[Hood]"
+
+  window.restart("A cat sat.")
+  for arrow in [down, up] {
+    window.press(arrow)
+    screen = window.screen()
+    expect window.line() == "[Hood]" and screen.contains("no other reading")
+    expect screen.contains("│  hood  ") and not screen.contains("iooe")
+    expect not screen.contains("a guess")
+  }
+
+  window.restart("A good cat.")
+  window.press(down)
+  expect window.line() == "[Good]"
+}
+
+test "an arrow pins a guess, and in an ended sentence says how to reopen it" {
+  expect after("999{down}").screen().contains("Readings of 999, pinned")
+  expect after("999{down}.{left}{down}").screen().contains("Enter reopens it")
+}
+
+test "an ended sentence loses its keys, and says how to reopen it" {
+  expect not after("4663 47?").screen().contains("4663")
+  expect after("4663 47?{left}2").screen().contains(each("Home is?", "Enter reopens it"))
+  expect after("4663 47?{left}{enter}").screen().contains("│ 4663 47 ")
+}
+
+test "Backspace works in every mode on a terminal that sends it as Ctrl-H" {
+  typed = each("2287", "364* ", "843 228{tab}{enter}")
+  expect after(typed + ctrl_h).frame.runs() == after(typed + backspace).frame.runs()
+}
