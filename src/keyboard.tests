@@ -14,3 +14,6 @@ pub const page_up = "\x1b[5~"
 pub const page_down = "\x1b[6~"
 pub const ctrl_c = "\x03"
 pub const ctrl_h = "\x08"
+
+// Returns what a terminal sends for a bracketed paste.
+pub fn paste(text: Str) -> Text { "\x1b[200~{text}\x1b[201~" }

@@ -3,6 +3,7 @@ import sockets { FakeSignals }
 import system { FakeDisk, FakeEnv, FakeLog, FakeStdin, FakeStdout }
 import unix { FakeTerminal }
 import ./helpers
+import ./keyboard { backspace, ctrl_c, delete, down, enter, escape, page_up, tab }
 
 with Env = FakeEnv.new(),
   Fs, Disk = FakeDisk.new(),
@@ -12,7 +13,8 @@ with Env = FakeEnv.new(),
   Stdout, Console = FakeStdout.new(),
   Terminal = FakeTerminal.new()
 
-const escape = "\x1b"
+// What it prints comes after this, which leaves the full screen.
+const screen_closed = "\x1b[?1049l"
 
 // Runs the program, types these keys and quits.
 fn run_typing(typed: Str) -> u8 {
@@ -40,9 +42,21 @@ test "it says so if the text is missing or has no words" {
   expect run_typing("") == 1 and Log.lines.any(line => line.contains("has no words"))
 }
 
+test "a text that isn't UTF-8 is refused" {
+  Env.arguments = ["farm.txt"]
+  Fs.files["farm.txt"] = [0x63, 0x61, 0x66, 0xE9]
+  expect run_typing("") == 1 and Log.lines.any(line => line.contains("isn't UTF-8"))
+  expect Fs.files.keys() == ["farm.txt"]
+}
+
+test "an unknown option is refused" {
+  Env.arguments = ["--nope"]
+  expect run_typing("") == 2 and Log.lines.any(line => line.contains("unknown option"))
+}
+
 test "Ctrl-C isn't a success" {
   run_as_written()
-  Stdin.after(1s, "\x03")
+  Stdin.after(1s, ctrl_c)
   expect main() == 130
 }
 
@@ -59,31 +73,37 @@ test "it says so if there's no terminal" {
 }
 
 test "the rivals that she kept are printed after the notes" {
-  expect run_typing("my cat.\t\r\t") == 0 and Stdout.out.ends_with("My cat.\n\n★ My bat.\n")
+  expect run_typing("my cat.{tab}{enter}{tab}") == 0
+    and Stdout.out.ends_with("My cat.\n\n★ My bat.\n")
+}
+
+test "the oldest kept rival is printed first" {
+  expect run_typing("my cat{tab}{enter}{tab}.4663{tab}{enter}{tab}") == 0
+  expect Stdout.out.ends_with("{screen_closed}My cat.\nGood\n\n★ My bat\n★ Gone\n")
 }
 
 test "the notes and the kept rivals are there the next time" {
   Env.arguments = ["--notes", "diary.json"]
-  expect run_typing("my cat.\t\r\t4663") == 0
+  expect run_typing("my cat.{tab}{enter}{tab}4663") == 0
   expect run_typing("47") == 0 and Stdout.out.ends_with("My cat.\nHome is\n\n★ My bat.\n")
   expect Fs.files.keys() == ["diary.json"]
 }
 
 test "forgetting a word is saved, even if she does nothing else" {
-  expect run_typing("932727*zebrar\r") == 0
-  expect run_typing("\x1b[3~") == 0
+  expect run_typing("932727*zebrar{enter}") == 0
+  expect run_typing(delete) == 0
   expect run_typing(".932727") == 0 and Stdout.out.ends_with("Zebrar.\nYearas\n")
 }
 
 test "setting aside is saved, even if she does nothing else, and isn't printed" {
-  expect run_typing("69 228\x1b[B.") == 0
-  expect run_typing("\x1b[5~-") == 0
-  expect run_typing("69 228") == 0 and Stdout.out.ends_with("\x1b[?1049lMy bat.\nMy cat\n")
+  expect run_typing("69 228{down}.") == 0
+  expect run_typing("{page_up}-") == 0
+  expect run_typing("69 228") == 0 and Stdout.out.ends_with("{screen_closed}My bat.\nMy cat\n")
 }
 
 test "taking a rival is saved, even if she does nothing else" {
   expect run_typing("4663") == 0
-  expect run_typing("\t ") == 0
+  expect run_typing("{tab} ") == 0
   expect run_typing("47") == 0 and Stdout.out.ends_with("Gone is\n")
 }
 
@@ -119,10 +139,10 @@ test "notes that can't be saved are still printed" {
 }
 
 test "a rival that's let go and kept again is saved, though a save failed in between" {
-  expect run_typing("my cat.\t\r\t") == 0
+  expect run_typing("my cat.{tab}{enter}{tab}") == 0
   Fs.failing_changes = [each(0..6)]
-  Stdin.after(1s, "\t\x7f")
-  Stdin.after(2500ms, "\r\t")
+  Stdin.after(1s, "{tab}{backspace}")
+  Stdin.after(2500ms, "{enter}{tab}")
   Stdin.after(5s, escape)
   expect main() == 0 and Fs.files["notepad.json"].contains(`"kept":[{"words":["my","bat"]`)
 }

@@ -5,6 +5,7 @@ import extra/tui
 import server/scenarios {
   HostProcess, becomes_true, read_file, remove_file, start_command, write_file,
 }
+import ./keyboard { backspace, enter, escape, tab }
 import ./main as program
 
 fn screen(running: HostProcess) -> Text {
@@ -21,12 +22,12 @@ fn press(running: HostProcess, keys: Str, expected: Str) {
 test "what was written a moment ago survives a kill" with scenarios {
   scenarios.run(program.main, autostart: false, () => {
     first = start_command("", has_terminal: true)
-    press(first, "my cat.\t\r", "★ My bat.")
+    press(first, "my cat.{tab}{enter}", "★ My bat.")
     _ = tasks.sleep(2s)
     first.signal(:kill)
     second = start_command("", has_terminal: true)
     press(second, "", "★ My bat.")
-    second.type_text("\x1b")
+    second.type_text(escape)
     expect second.wait_for_exit(5s) == 0
   })
 }
@@ -36,8 +37,8 @@ test "of two copies that write at once, one is saved and the other says that it 
   scenarios.run(program.main, autostart: false, () => {
     copies = [start_command("", has_terminal: true), start_command("", has_terminal: true)]
     for running in copies { press(running, "", "Try 4663") }
-    copies[0].type_text("my cat\x1b")
-    copies[1].type_text("my dog\x1b")
+    copies[0].type_text("my cat{escape}")
+    copies[1].type_text("my dog{escape}")
     codes = (copies[0].wait_for_exit(5s), copies[1].wait_for_exit(5s))
     notes = read_file("notepad.json") else ""
     expect codes == if notes.contains("cat") { (0, 1) } else { (1, 0) }
@@ -63,7 +64,7 @@ test "she's told if her notes were replaced after she last wrote" with scenarios
     press(running, "my cat", "My cat")
     _ = tasks.sleep(2s)
     write_file("notepad.json", "shopping list")
-    running.type_text("\x1b")
+    running.type_text(escape)
     expect running.wait_for_exit(5s) == 1 and read_file("notepad.json") == "shopping list"
   })
 }
@@ -98,9 +99,9 @@ table Keystroke | sent: Str {
   letter        | "2"
   full_stop     | "."
   spell         | "*"
-  enter         | "\r"
-  tab           | "\t"
-  backspace     | "\x7f"
+  enter         | enter
+  tab           | tab
+  backspace     | backspace
 }
 
 test "in any mode, the warning shows just while saving fails" (steps: List<Step>) with scenarios {

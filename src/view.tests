@@ -1,5 +1,6 @@
 // How the page, the readings, a spelling and the keypad are drawn. What the keys do is tested in
 // src/features/.
+import ./corpus { village_text }
 import ./keyboard {
   backspace, delete, down, end, enter, escape, home, left, page_down, page_up, right, tab, up,
 }
@@ -69,6 +70,19 @@ test "the word at the cursor is reversed, on the page and among its readings" {
   window = after("4663 364{left}")
   expect window.drawn_in(Style { ..cyan, reverse: true }) == ["Good"]
   expect window.drawn_in(Style { reverse: true }) == ["good"]
+}
+
+fn lit_keys(typed: Str) -> Text {
+  lit = after(typed, village_text).drawn_in(lit_key).join(" ")
+  keypad.digits(Key.all.filter(key => lit.chars.has(key.digit) or lit.contains(key.letters)))
+}
+
+// The keypad lights the key that she just pressed, or the one whose letter she's choosing.
+test lit_keys {
+  "4663"   => "3"
+  "4663 "  => ""
+  "4663*"  => "4"
+  "4663* " => "6"
 }
 
 test "the letter that's being spelled is reversed" {

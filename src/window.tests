@@ -8,6 +8,7 @@ import extra/term_ui as ui
 import extra/tui { Frame, Style }
 import ./app { App }
 import ./helpers { lexicon_of, small_text }
+import ./page
 import ./saved
 import ./sentence
 import ./view
@@ -73,14 +74,26 @@ pub fn Window.readings(self) -> Text {
   rows[title + 1].split_text("│").list()[1].words().list().join(" ")
 }
 
+// Returns the status line, which has the keypad's three rows and the help's two below it.
+pub fn Window.status(self) -> Text { copy @screen().lines()[@frame.rows - 6].trim() }
+
 // Returns each rival in the pane, in view or not, as in "kept: My bat".
 pub fn Window.pane(self) -> List<Text> {
   @state.pane_entries().map(((shelf, rival)) => "{shelf.name}: {rival.text()}")
 }
 
 // Returns what's drawn in just this style, from the top of the screen.
-pub fn Window.drawn_in(self, style: Style) -> List<Text> {
-  @frame.runs()
+pub fn Window.drawn_in(self, style: Style) -> List<Text> { texts_in(@frame, style) }
+
+// Returns the words of her sentences that are drawn in just this style.
+pub fn Window.words_in(self, style: Style) -> List<Text> {
+  var frame = Frame.new((@frame.columns, @frame.rows))
+  page.draw(edit frame, @state)
+  texts_in(frame, style)
+}
+
+fn texts_in(frame: Frame, style: Style) -> List<Text> {
+  frame.runs()
     .flat_map(row => row.filter(run => run.style == style).map(run => copy run.text.trim()))
     .filter(text => not text.is_empty())
 }

@@ -19,6 +19,11 @@ test "a rival is kept until she lets it go" {
   expect not window.screen().contains("The bat")
 }
 
+test "the newest kept rival is at the top" {
+  window = after("my cat{tab}{enter}{tab}.4663{tab}{enter}{tab}", village_text)
+  expect window.pane().last_items(2) == ["kept: Gone", "kept: My bat"]
+}
+
 // This leaves "Gone" kept, and the sentence with no words.
 const keeping_gone = "4663{tab}{enter}{tab}{backspace.repeat(4)}"
 

@@ -2,7 +2,7 @@
 import ../corpus { village_text }
 import ../helpers { word_for }
 import ../keyboard { delete, down, enter, home, left, page_up, tab }
-import ../window { after }
+import ../window { after, magenta }
 
 test "a slip is forgotten for good, though it stays where it's pinned" {
   var window = after("93 729 932727*zebrar{enter}*zebras{enter}{down}{delete}", village_text)
@@ -68,4 +68,11 @@ test "the screen tells her of Delete while she's on a word that she spelled" {
 
 test "a forgotten word can be spelled again" {
   expect after("468*gnu{enter}{delete}*{enter} 468").screen().contains("│ Gnu gnu ")
+}
+
+test "a word flickers when its twin is spelled, and again when that's forgotten" {
+  var window = after("93272 93272*zebra{enter}", village_text)
+  expect window.words_in(magenta) == ["Zebra"] and window.status() == "yeara → zebra"
+  window.press(delete)
+  expect window.words_in(magenta) == ["Yeara"] and window.status() == `Forgot "zebra".`
 }

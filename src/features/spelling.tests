@@ -1,7 +1,7 @@
 // Spelling out a word with `*`.
 import ../corpus { village_text }
 import ../keyboard { backspace, down, end, enter, escape, left }
-import ../window { after }
+import ../window { after, marked_letter }
 
 test "a new word is spelled on the eight keys, and is offered from then on" {
   spelled = "468*44 66 8{enter}"
@@ -49,4 +49,11 @@ test "an ended sentence can't be spelled in, and doesn't take up a new word" {
 
 test "a reopened sentence takes up a word that's spelled in another" {
   expect after("364 468.{left}{enter}{end}468*gnu{enter}").screen().contains("│ Dog gnu ")
+}
+
+test "a spelling can't begin with an apostrophe, and takes capitals as small letters" {
+  var window = after("3668#'F0", village_text)
+  expect window.screen().contains("│  f  o  n ' t  ") and window.drawn_in(marked_letter) == ["n"]
+  window.press("O{enter}")
+  expect window.line() == "[Foot]"
 }

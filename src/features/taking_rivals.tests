@@ -3,7 +3,7 @@ import ../corpus { village_text }
 import ../helpers { small_lexicon, word_for }
 import ../keyboard { delete, down, end, enter, left, page_up, tab }
 import ../saved
-import ../window { Window, after }
+import ../window { Window, after, magenta }
 
 const cat_on_bed = "69 228 47 66 843 233"
 const other_keys = "This rival has other keys than your sentence."
@@ -15,6 +15,12 @@ test "Space takes a rival, and the words that change are pinned, through a resta
   expect window.line() == "My [bat] is on the [bee]" and window.state.mode is :writing
   window.restart(village_text)
   expect window.line() == "My [bat] is on the [bee]"
+}
+
+test "nothing flickers when a rival is taken" {
+  window = after("4663 47{tab} ", village_text)
+  expect window.line() == "[Good] is"
+  expect window.words_in(magenta).is_empty() and window.status() == ""
 }
 
 test "0 takes a rival too, and it stays as she types on" {

@@ -1,6 +1,6 @@
 // Typing, going back, pinning, and ending or reopening a sentence.
 import ../corpus { village_text }
-import ../keyboard { backspace, ctrl_h, delete, down, enter, home, left, tab, up }
+import ../keyboard { backspace, ctrl_h, delete, down, enter, home, left, paste, tab, up }
 import ../window { after, yellow }
 
 test "an earlier word flickers into sense, above its keys" {
@@ -72,4 +72,29 @@ test "an ended sentence loses its keys, and says how to reopen it" {
 test "Backspace works in every mode on a terminal that sends it as Ctrl-H" {
   typed = each("2287", "364* ", "843 228{tab}{enter}")
   expect after(typed + ctrl_h).frame.runs() == after(typed + backspace).frame.runs()
+}
+
+test "a paste is ignored" {
+  var window = after("4663" + paste(" hello. 47"), village_text)
+  expect window.notes() == "Good"
+  window.press(" 47")
+  expect window.notes() == "Home is"
+}
+
+test "a mark needs a word, and Backspace needs a word that isn't pinned" {
+  var window = after(".", village_text)
+  expect window.status() == "Type a word first."
+  window.press("4663{enter}{backspace}")
+  expect window.line() == "[Good]" and window.status() == "This word is pinned. Enter unpins it."
+  window.press("{enter}{backspace}")
+  expect window.line() == "Hom" and window.readings() == "hom a guess (* spells it)"
+}
+
+test "Backspace goes back into an ended sentence, which can be reopened for another mark" {
+  var window = after("4663 47.{backspace}", village_text)
+  expect window.line() == "Home is." and window.state.pad.spot == :on(1)
+  window.press(backspace)
+  expect window.status() == "This sentence has ended. Enter reopens it."
+  window.press("{enter}?")
+  expect window.notes() == "Home is?" and window.pane() == ["collected: Good is?"]
 }
