@@ -5,26 +5,35 @@ import ./lexicon { Lexicon }
 import ./notepad { Command, Notepad }
 import ./promises { keeps_ended, keeps_keys, keeps_open, keeps_pins, keeps_rivals, shows_likeliest }
 import ./rivals { Rival }
-import ./sentence { Clash, Refusal, Slot }
+import ./sentence { Refusal, Slot }
 import ./spelling { Slip, Spelling }
 import ./word { Word }
 
 // A word that changed its reading because of something that was done to another.
 pub data Flicker { at: Size, was: Word, now: Word }
 
+// Something that she needs to be told. src/wording.stet puts it into words.
+pub type Notice =
+  | refused(Refusal)    // a change that she tried while writing
+  | not_taken(Refusal)  // a rival
+  | slipped(Slip)       // a key while spelling
+  | no_other_reading
+  | no_rivals
+  | not_spelled
+  | forgot(Word)
+  | forgot_but_in_text(Word)
+  | set_aside
+  | brought_back
+
 // What the last key did, which shows until the next.
-pub data Feedback { pressed: Key? = none, flickers: List<Flicker> = [], notice: Text = "" }
+pub data Feedback { pressed: Key? = none, flickers: List<Flicker> = [], notice: Notice? = none }
 
 // While she's browsing, this has the position of the selected entry in the side pane, or none
 // once she has let go of the last.
 pub type Mode = writing | spelling(Spelling) | browsing(Size?)
 
 // The parts of the side pane.
-pub table Shelf | title: Str {
-  current       | "This sentence"
-  collected     | "Funniest so far"
-  kept          | "Kept"
-}
+pub type Shelf = current | collected | kept
 
 pub type App {
   pub readonly known: Lexicon,
@@ -59,15 +68,6 @@ pub type App {
   claim every method except [finish_spelling, forget] {
     promises.knows_the_same(old @known, @known)
   }
-
-table explain(refusal: Refusal) -> Str {
-  :ended            => "This sentence has ended. Enter reopens it."
-  :pinned           => "This word is pinned. Enter unpins it."
-  :no_word          => "Type a word first."
-  :wrong_keys       => "That word has other keys."
-  :no_other_reading => "This word has no other reading."
-  :not_spelled      => "Only a word that you spelled can be forgotten."
-}
 
 pub fn App.new(take known: Lexicon) -> App { App.restore(known, Notepad.new(), Album.new()) }
 
@@ -136,12 +136,9 @@ pub fn App.obey(edit self, command: Command) {
 
   @rivals = rivals.funniest(@known, @pad.current())
   @feedback.flickers = flickers(before, @pad)
-  if command is :toggle_aside { @feedback.notice = aside_notice(@pad.current().is_aside) }
-}
-
-table aside_notice(is_aside: Bool) -> Str {
-  true  => "This sentence is set aside, so it teaches nothing."
-  false => "This sentence is brought back."
+  if command is :toggle_aside {
+    @feedback.notice = if @pad.current().is_aside { :set_aside } else { :brought_back }
+  }
 }
 
 // A word only comes or goes at the cursor, so those before it line up from the front, and the
@@ -172,7 +169,7 @@ pub fn App.pin_another(edit self, step: Int) {
 
   if @pad.current().mark is not none { return @refuse(:ended) }
   slot = @pad.focused_slot() else return @refuse(:no_word)
-  if slot.is_stranded(@known) { return @refuse(:no_other_reading) }
+  if slot.is_stranded(@known) { return @tell(:no_other_reading) }
   offers = @known.offers(slot.keys)
   next = if offers.find(slot.word) is some(at) { (at + step).floor_mod(offers.size) } else { 0 }
   @obey(:pin(offers[next]))
@@ -202,14 +199,7 @@ pub fn App.start_spelling(edit self) {
 pub fn App.spell(edit self, change: fn(edit Spelling) fails Slip) {
   @feedback = Feedback {}
   if edit @mode is :spelling(draft) {
-    change(edit draft) catch slip { @feedback.notice = explain_slip(slip) }
-  }
-}
-
-fn explain_slip(slip: Slip) -> Text {
-  match slip {
-    :not_on_key(key) => "This letter was typed on {key.digit}, so it's one of {key.letters}."
-    :past_end => "You're past the end of the word."
+    change(edit draft) catch slip { @feedback.notice = :slipped(slip) }
   }
 }
 
@@ -247,15 +237,14 @@ pub fn App.forget(edit self) {
   claim promises.keeps_words(old @known, @known, forgotten: focused)
 
   own = copy @pad.focused_slot()?.word else return @refuse(:no_word)
-  if not @known.spelled.has(own) { return @refuse(:not_spelled) }
+  if not @known.spelled.has(own) { return @tell(:not_spelled) }
   before = @pad.current().slots
   @known.forget(own)
   @pad.reread(@known)
   @rivals = rivals.funniest(@known, @pad.current())
-  ending = if @known.knows(own) { ", though the text still has it." } else { "." }
   @feedback = Feedback {
     flickers: flickers(before, @pad),
-    notice: "Forgot \"{own.text()}\"{ending}",
+    notice: if @known.knows(own) { :forgot_but_in_text(own) } else { :forgot(own) },
   }
 }
 
@@ -282,7 +271,7 @@ pub fn App.browse(edit self, step: Int) {
     @mode = :browsing(none)
   }
 
-  @feedback = Feedback { notice: if count == 0 { "There are no rivals to look at." } else { "" } }
+  @feedback = Feedback { notice: if count == 0 { :no_rivals } else { none } }
 }
 
 pub fn App.keep_selected(edit self) {
@@ -312,20 +301,11 @@ pub fn App.take_selected(edit self) {
   }
 
   rival = @selected_rival() else return
-  @pad.adopt(@known, rival.words) catch clash {
-    @feedback = Feedback { notice: explain_clash(clash) }
-    return
-  }
-
+  @pad.adopt(@known, rival.words) catch refusal { return @tell(:not_taken(refusal)) }
   @rivals = rivals.funniest(@known, @pad.current())
   @resume_writing()
 }
 
-// She's in the pane when she reads these, where Enter would keep the rival.
-table explain_clash(clash: Clash) -> Str {
-  :other_keys => "This rival has other keys than your sentence."
-  :ended      => "This sentence has ended. After Tab, Enter reopens it."
-  :pinned     => "This rival would change a pinned word. Unpin that word first."
-}
+fn App.tell(edit self, take notice: Notice) { @feedback = Feedback { notice } }
 
-fn App.refuse(edit self, refusal: Refusal) { @feedback = Feedback { notice: explain(refusal) } }
+fn App.refuse(edit self, refusal: Refusal) { @tell(:refused(refusal)) }

@@ -71,7 +71,7 @@ test "one key pins, unpins and reopens" {
 test "a refusal says what to do" {
   var app = app_after("")
   app.toggle()
-  expect app.feedback.notice == "Type a word first."
+  expect helpers.notice_of(app) == "Type a word first."
 }
 
 test "a sentence teaches while it's ended, and what that changes flickers" {

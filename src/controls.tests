@@ -3,7 +3,7 @@
 // cursor and the mode are taken from the program.
 import random { Rng }
 import extra/tui { Style }
-import ./helpers { lexicon_of }
+import ./helpers { lexicon_of, notice_of }
 import ./model { Odds, digits_of }
 import ./page
 import ./saved
@@ -145,11 +145,11 @@ fn take_rival(edit line: Line, rival: Str, before: App, after: App) {
   reason = why_not_taken(line, wanted)
   if not reason.is_empty() {
     expect after.pad == before.pad and after.mode == before.mode
-    expect after.feedback.notice.contains(reason)
+    expect notice_of(after).contains(reason)
     return
   }
 
-  expect after.mode is :writing and after.feedback.notice.is_empty()
+  expect after.mode is :writing and after.feedback.notice is none
   expect phrase(after.pad.current().words()) == rival
   if not line.mark.is_empty() { return }
   for at, text in wanted {
@@ -451,7 +451,7 @@ test "whatever slips she corrects or adds, the word that she meant is learned" (
     }
 
     respond(edit state, extra)
-    expect state.feedback.notice == "You're past the end of the word."
+    expect notice_of(state) == "You're past the end of the word."
   }
 
   respond(edit state, :enter)
@@ -471,5 +471,5 @@ test "with any text, an arrow moves a pin to a known word, or says that there's 
   known = Odds.of(pieces).words_for(digits)
   now = lines_of(state)[0].words[0]
   expect now.is_pinned and if known.is_empty() { now.text == pinned } else { known.has(now.text) }
-  expect state.feedback.notice.contains("no other reading") == known.is_empty()
+  expect notice_of(state).contains("no other reading") == known.is_empty()
 }

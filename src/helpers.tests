@@ -1,9 +1,11 @@
 // Short ways to write keys and words in tests.
+import ./app { App }
 import ./corpus { Corpus }
 import ./keypad { Key }
 import ./lexicon { Lexicon }
 import ./sentence { Sentence }
 import ./word { Word }
+import ./wording
 
 pub fn keys_for(typed: Str) -> List<Key> {
   typed.char_list().map(char => keypad.pressed_by(char) else panic("no key types {char}"))
@@ -35,6 +37,10 @@ pub fn sentence_for(known: Lexicon, typed: Str) -> Sentence {
   }
 
   typing
+}
+
+pub fn notice_of(state: App) -> Text {
+  if state.feedback.notice is some(notice) { wording.text_of(notice) } else { "" }
 }
 
 pub fn total_surprise(known: Lexicon, words: [Word]) -> Int {

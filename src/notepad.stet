@@ -138,7 +138,7 @@ pub fn Notepad.obey(edit self, known: Lexicon, command: Command) {
   }
 }
 
-// Makes the cursor's sentence read as these words, or fails with a Clash.
+// Makes the cursor's sentence read as these words, or fails with a Refusal.
 pub fn Notepad.adopt(edit self, known: Lexicon, words: [Word]) {
   claim succeeds == sentence.can_adopt((old self).current(), words)
   claim promises.takes_whole(old self, self, words)

@@ -11,6 +11,12 @@ const empty_note = "Other sentences that your keys could mean will gather here."
 const sign_width = 2
 const scrollbar_width = 1
 
+table heading(shelf: Shelf) -> Str {
+  :current   => "This sentence"
+  :collected => "Funniest so far"
+  :kept      => "Kept"
+}
+
 pub fn show(state: App) {
   entries = state.pane_entries()
   border = if state.mode is :browsing(_) { Style { color: :yellow } } else { Style {} }
@@ -36,7 +42,7 @@ fn list(state: App, entries: [(Shelf, Rival)], columns: Size, rows: Size) {
       // The selected rival's heading gets only the rows that the rival leaves.
       room = if selected == at { rows - height_of(rival, columns) } else { 2 }
       if at > 0 and room >= 2 { ui.label(" ") }
-      if room >= 1 { ui.label(shelf.title, style: muted_style) }
+      if room >= 1 { ui.label(heading(shelf), style: muted_style) }
     }
 
     entry(rival, is_kept: state.album.has_kept(rival), is_selected: selected == at)

@@ -30,10 +30,8 @@ pub type Sentence {
 // A change at one word. `start` puts a new word before it.
 pub type Revision = start(Key) | extend(Key) | erase_key | pin(Word) | unpin
 
-pub type Refusal = ended | pinned | no_word | wrong_keys | no_other_reading | not_spelled
-
-// Why a sentence can't be made to read as other words.
-pub type Clash = other_keys | ended | pinned
+// Why a sentence wasn't changed.
+pub type Refusal = ended | pinned | no_word | other_keys
 
 // Returns the words that a reading may put here.
 pub fn Slot.choices(self, known: Lexicon) -> List<Word> {
@@ -192,7 +190,7 @@ pub fn Sentence.refusal(self, at: Size, revision: Revision) -> Refusal? {
   slot = @slots.get(at) else return :no_word
   match revision {
     :extend(_) | :erase_key if slot.is_pinned => :pinned
-    :pin(chosen) if not chosen.has_keys(slot.keys) => :wrong_keys
+    :pin(chosen) if not chosen.has_keys(slot.keys) => :other_keys
     else => none
   }
 }
@@ -246,15 +244,15 @@ pub fn Sentence.adopt(edit self, known: Lexicon, words: [Word]) {
   claim if fails or shows(old @slots, words) { self == old self }
   claim self == old self or is_likeliest(known, @slots)
 
-  if @slots.is_empty() or words.size != @slots.size { fail Clash.other_keys }
+  if @slots.is_empty() or words.size != @slots.size { fail Refusal.other_keys }
   for at, slot in @slots {
-    if not words[at].has_keys(slot.keys) { fail Clash.other_keys }
+    if not words[at].has_keys(slot.keys) { fail Refusal.other_keys }
   }
 
   if @words() == words { return }
-  if @mark is not none { fail Clash.ended }
+  if @mark is not none { fail Refusal.ended }
   for at, slot in @slots {
-    if slot.is_pinned and slot.word != words[at] { fail Clash.pinned }
+    if slot.is_pinned and slot.word != words[at] { fail Refusal.pinned }
   }
 
   @slots = pinned_to_read(known, @slots, words)

@@ -34,7 +34,7 @@ test "a pinned word can't be typed over" {
 test "a pin has to match the keys, and a revision needs a word" {
   known = small_lexicon()
   var typed = sentence_for(known, "4663")
-  expect typed.revise(known, 0, :pin(word_for("cat"))) fails :wrong_keys
+  expect typed.revise(known, 0, :pin(word_for("cat"))) fails :other_keys
   expect typed.revise(known, 1, :unpin) fails :no_word
   expect typed.revise(known, 2, :start(:two)) fails :no_word
 }

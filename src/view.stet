@@ -8,6 +8,7 @@ import ./pane
 import ./sentence
 import ./spelling { Spelling }
 import ./page { flicker_style, guess_style, muted_style, pinned_style }
+import ./wording
 
 const invitation = "Type on the keys 2 to 9, or on their letters. Try 4663, a space, and then 47."
 
@@ -90,8 +91,8 @@ pub fn warn(message: Str) {
 
 fn status_line(state: App) {
   feedback = state.feedback
-  if not feedback.notice.is_empty() {
-    warn(feedback.notice)
+  if feedback.notice is some(notice) {
+    warn(wording.text_of(notice))
   } else if state.selected_rival() is some(rival) {
     ui.label(" Instead of: {sentence.written(rival.meant, rival.mark).join(" ")}")
   } else if state.pad.sentences.size == 1 and state.pad.current().slots.is_empty() {
