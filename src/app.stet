@@ -5,7 +5,7 @@ import ./lexicon { Lexicon }
 import ./notepad { Command, Notepad }
 import ./promises { keeps_ended, keeps_keys, keeps_open, keeps_pins, keeps_rivals, shows_likeliest }
 import ./rivals { Rival }
-import ./sentence { Refusal, Slot }
+import ./sentence { Mark, Refusal, Sentence, Slot }
 import ./spelling { Slip, Spelling }
 import ./word { Word }
 
@@ -109,23 +109,10 @@ pub fn App.obey(edit self, command: Command) {
   }
 
   line = @pad.line
-  taught = @pad.current().lesson()
-  var before = @pad.current().slots
-  @feedback = Feedback { pressed: if command is :press(key) { key } else { none } }
+  earlier = copy @pad.current()
   @pad.obey(@known, command) catch refusal { return @refuse(refusal) }
-  if @pad.line != line { before = @pad.current().slots }
-
-  // These are still the rivals from before the key, so the sentence's own lesson has no say.
-  if command is :end(mark) and @rivals.first() is some(best) {
-    @album.collect(best.with_mark(mark))
-  }
-
-  lesson = @pad.sentences[line].lesson()
-  if lesson != taught {
-    @known.replace_lesson(taught, lesson)
-    @pad.reread(@known)
-  }
-
+  if command is :end(mark) { collect_top(edit @album, @rivals, mark) }
+  has_new_odds = relearn(edit @known, earlier, @pad.sentences[line])
   proof lexicon.replacing_is_studying(
     old @known,
     @known,
@@ -134,16 +121,55 @@ pub fn App.obey(edit self, command: Command) {
     line,
   )
 
-  @rivals = rivals.funniest(@known, @pad.current())
-  @feedback.flickers = flickers(before, @pad)
-  if command is :toggle_aside {
-    @feedback.notice = if @pad.current().is_aside { :set_aside } else { :brought_back }
+  // Only the sentence where the cursor lands flickers, so it's compared with its own earlier words.
+  // If that's another sentence, the command left it alone, and it still has them.
+  before = if @pad.line == line { earlier.slots } else { @pad.current().slots }
+  flickers = catch_up(@known, edit @pad, edit @rivals, before, has_new_odds)
+  @feedback = feedback_on(command, @pad.current(), flickers)
+}
+
+// This takes the rivals from before the sentence ended, so that its own lesson has no say.
+fn collect_top(edit book: Album, shown: [Rival], mark: Mark) {
+  if shown.first() is some(top) { book.collect(top.with_mark(mark)) }
+}
+
+// Follows a change in what one sentence teaches, and returns whether there was any.
+fn relearn(edit known: Lexicon, was: Sentence, now: Sentence) -> Bool {
+  (taught, lesson) = (was.lesson(), now.lesson())
+  if lesson == taught { return false }
+  known.replace_lesson(taught, lesson)
+  true
+}
+
+fn feedback_on(command: Command, current: Sentence, take flickers: List<Flicker>) -> Feedback {
+  match command {
+    :press(key) => Feedback { flickers, pressed: key }
+    :toggle_aside if current.is_aside => Feedback { flickers, notice: :set_aside }
+    :toggle_aside => Feedback { flickers, notice: :brought_back }
+    else => Feedback { flickers }
   }
+}
+
+// Every change to the notes or the lexicon ends here. This brings the readings and the rivals up to
+// date, and returns how the cursor's sentence differs from `before`. A sentence that's edited reads
+// itself again, so the others need that only if the odds have changed.
+//
+// It can't be a method, since App's claims don't hold until it has run.
+fn catch_up(
+  known: Lexicon,
+  edit pad: Notepad,
+  edit shown: List<Rival>,
+  before: [Slot],
+  has_new_odds: Bool,
+) -> List<Flicker> {
+  if has_new_odds { pad.reread(known) }
+  shown = rivals.funniest(known, pad.current())
+  flickers_since(before, pad)
 }
 
 // A word only comes or goes at the cursor, so those before it line up from the front, and the
 // rest from the back.
-fn flickers(before: [Slot], pad: Notepad) -> List<Flicker> {
+fn flickers_since(before: [Slot], pad: Notepad) -> List<Flicker> {
   after = pad.current().slots
   cursor = match pad.spot {
     :on(at) | :before(at) => at
@@ -219,11 +245,10 @@ pub fn App.finish_spelling(edit self) {
 
   :spelling(draft) = replace(edit @mode, :writing) else return
   before = @pad.current().slots
+  @feedback = Feedback {}
+  @pad.obey(@known, :pin(draft.word)) catch refusal { @refuse(refusal) }
   @known.learn(draft.word)
-  @pad.reread(@known)
-  @rivals = rivals.funniest(@known, @pad.current())
-  @obey(:pin(draft.word))
-  @feedback.flickers = flickers(before, @pad)
+  @feedback.flickers = catch_up(@known, edit @pad, edit @rivals, before, has_new_odds: true)
 }
 
 // Forgets the word that a pin would be for, if she spelled it.
@@ -240,10 +265,8 @@ pub fn App.forget(edit self) {
   if not @known.spelled.has(own) { return @tell(:not_spelled) }
   before = @pad.current().slots
   @known.forget(own)
-  @pad.reread(@known)
-  @rivals = rivals.funniest(@known, @pad.current())
   @feedback = Feedback {
-    flickers: flickers(before, @pad),
+    flickers: catch_up(@known, edit @pad, edit @rivals, before, has_new_odds: true),
     notice: if @known.knows(own) { :forgot_but_in_text(own) } else { :forgot(own) },
   }
 }
@@ -301,9 +324,12 @@ pub fn App.take_selected(edit self) {
   }
 
   rival = @selected_rival() else return
+  before = @pad.current().slots
   @pad.adopt(@known, rival.words) catch refusal { return @tell(:not_taken(refusal)) }
-  @rivals = rivals.funniest(@known, @pad.current())
-  @resume_writing()
+  @mode = :writing
+  @feedback = Feedback {
+    flickers: catch_up(@known, edit @pad, edit @rivals, before, has_new_odds: false),
+  }
 }
 
 fn App.tell(edit self, take notice: Notice) { @feedback = Feedback { notice } }
