@@ -147,8 +147,21 @@ fn Lexicon.count_with_lessons(self, wanted: Word) -> Size {
   @count(wanted) + repeats * @uses(wanted)
 }
 
-// Returns the known words for these keys, or else one guess. Her own words come first, and then the
-// text's, commonest first with her sentences counted in.
+// Returns the known words for these keys. Her own come first, and then the text's, commonest first
+// with her sentences counted in.
+pub fn Lexicon.words_for(self, keys: [Key]) -> List<Word> {
+  claim every found in result { matches(found, keys) and @knows(found) }
+  claim every known: Word {
+    if @knows(known) and matches(known, keys) { result.has(known) }
+  }
+
+  own = @spelled.filter(each => each.has_keys(keys) and @corpus.value.count(each) == 0)
+  var others = @corpus.value.words_for(keys)
+  others.sort_by_int(each => -@count_with_lessons(each))
+  own.keys() + others
+}
+
+// Returns the known words for these keys, or else one guess.
 pub fn Lexicon.offers(self, keys: [Key]) -> List<Word> {
   claim result.size > 0
   claim every offer in result { matches(offer, keys) }
@@ -160,10 +173,7 @@ pub fn Lexicon.offers(self, keys: [Key]) -> List<Word> {
 
   claim result.size == 1 or every offer in result { @knows(offer) }
 
-  own = @spelled.filter(each => each.has_keys(keys) and @corpus.value.count(each) == 0)
-  var others = @corpus.value.words_for(keys)
-  others.sort_by_int(each => -@count_with_lessons(each))
-  known = own.keys() + others
+  known = @words_for(keys)
   if known.is_empty() { [@guess(keys)] } else { known }
 }
 

@@ -97,8 +97,7 @@ pub fn funniest(known: Lexicon, original: Sentence) -> List<Rival> {
 // Returns the words that a rival may put here. An ended sentence can have a word that this text
 // lacks, and a guess would be no rival to that.
 fn stand_ins(known: Lexicon, slot: Slot) -> List<Word> {
-  choices = slot.choices(known)
-  if known.knows(choices[0]) { choices } else { [slot.word] }
+  if slot.is_pinned or slot.has_no_known_word(known) { [slot.word] } else { slot.choices(known) }
 }
 
 // Returns each way to change one word, best first.

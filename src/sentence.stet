@@ -46,10 +46,16 @@ pub fn Slot.choices(self, known: Lexicon) -> List<Word> {
   if @is_pinned { [@word] } else { known.offers(@keys) }
 }
 
-// Returns whether this word is pinned, and its keys type no known word that could take its place.
-pub fn Slot.is_stranded(self, known: Lexicon) -> Bool {
-  @is_pinned and not known.knows(known.offers(@keys)[0])
+// Returns whether these keys type no known word, so that only a guess is offered for them.
+pub fn Slot.has_no_known_word(self, known: Lexicon) -> Bool {
+  claim result == every other: Word { not (known.knows(other) and matches(other, @keys)) }
+
+  // The word that's showing usually settles it, which saves going through all that she has spelled.
+  not known.knows(@word) and known.words_for(@keys).is_empty()
 }
+
+// Returns whether this word is pinned, and no known word could take its place.
+pub fn Slot.is_stranded(self, known: Lexicon) -> Bool { @is_pinned and @has_no_known_word(known) }
 
 fn unpinned_slot(known: Lexicon, take keys: List<Key>) -> Slot {
   proved require keys.size > 0

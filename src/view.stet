@@ -51,7 +51,7 @@ fn readings(state: App) {
     })
   }
 
-  if not slot.is_pinned and not state.known.knows(offers[0]) {
+  if not slot.is_pinned and slot.has_no_known_word(state.known) {
     runs.push(Run { text: " a guess (* spells it)", style: guess_style })
   }
 
