@@ -47,24 +47,33 @@ pub type App {
   claim shows_likeliest(@known, @pad)
 
   // The lexicon has learned from the sentences that teach now, once each, and from no others.
-  claim @known.has_studied(@pad.lessons())
+  claim @known.has_learned_from(@pad.lessons())
 
   // The rivals under "This sentence" are never out of date.
   claim @rivals == rivals.funniest(@known, @pad.current())
   claim every rival in @rivals { rivals.is_rival_to(rival, @pad.current()) }
 
   // These cover any method that's added later too. The ones that are let off have narrower claims.
-  claim every method except [obey, toggle] { keeps_ended(old @pad, @pad, may_reopen: false) }
+  claim every method except [obey, pin_unpin_or_reopen] {
+    keeps_ended(old @pad, @pad, may_reopen: false)
+  }
   claim every method except [obey] {
     keeps_keys(old @pad, @pad, may_type: false) and keeps_open(old @pad, @pad, may_end: false)
   }
 
   claim every method except [obey] { promises.keeps_aside(old @pad, @pad, may_toggle: false) }
-  claim every method except [obey, toggle, pin_another, finish_spelling, forget, take_selected] {
-    @pad == old @pad
-  }
+  claim every method except [
+    obey,
+    pin_unpin_or_reopen,
+    pin_another,
+    finish_spelling,
+    forget,
+    take_selected,
+  ] { @pad == old @pad }
   claim every method except [keep_selected, let_go_of_selected] { @album.kept == old @album.kept }
-  claim every method except [obey, toggle, finish_spelling, forget] { @known == old @known }
+  claim every method except [obey, pin_unpin_or_reopen, finish_spelling, forget] {
+    @known == old @known
+  }
   claim every method except [finish_spelling, forget] {
     promises.knows_the_same(old @known, @known)
   }
@@ -81,7 +90,7 @@ pub fn App.restore(take known: Lexicon, take pad: Notepad, take book: Album) -> 
   claim keeps_open(old pad, result.pad, may_end: false)
   claim promises.keeps_aside(old pad, result.pad, may_toggle: false)
 
-  known.study(pad.lessons())
+  known.learn_from(pad.lessons())
   pad.reread(known)
   App { rivals: rivals.funniest(known, pad.current()), known, pad, album: book }
 }
@@ -113,7 +122,7 @@ pub fn App.obey(edit self, command: Command) {
   @pad.obey(@known, command) catch refusal { return @refuse(refusal) }
   if command is :end(mark) { collect_top(edit @album, @rivals, mark) }
   has_new_odds = relearn(edit @known, earlier, @pad.sentences[line])
-  proof lexicon.replacing_is_studying(
+  proof lexicon.replacing_is_relearning(
     old @known,
     @known,
     (old @pad).lessons(),
@@ -202,7 +211,7 @@ pub fn App.pin_another(edit self, step: Int) {
 }
 
 // Reopens an ended sentence, and otherwise pins or unpins a word.
-pub fn App.toggle(edit self) {
+pub fn App.pin_unpin_or_reopen(edit self) {
   claim keeps_ended(old @pad, @pad, may_reopen: true)
   claim keeps_pins(old @pad, @pad, may_repin: (old @pad).current().mark is none)
 
@@ -238,7 +247,7 @@ pub fn App.resume_writing(edit self) {
 pub fn App.finish_spelling(edit self) {
   claim keeps_pins(old @pad, @pad, may_repin: true)
 
-  // The word is learned, and none is forgotten.
+  // The word is now known and hers, and none is forgotten.
   claim if (old @mode) is :spelling(spelled) { @known.knows(spelled.word) }
   claim if (old @mode) is :spelling(spelled) { @known.spelled.has(spelled.word) }
   claim promises.keeps_words(old @known, @known, forgotten: none)
@@ -247,7 +256,7 @@ pub fn App.finish_spelling(edit self) {
   before = @pad.current().slots
   @feedback = Feedback {}
   @pad.obey(@known, :pin(draft.word)) catch refusal { @refuse(refusal) }
-  @known.learn(draft.word)
+  @known.add_spelled(draft.word)
   @feedback.flickers = catch_up(@known, edit @pad, edit @rivals, before, has_new_odds: true)
 }
 

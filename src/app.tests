@@ -35,7 +35,7 @@ test "a word that comes or goes isn't taken for a neighbor with the same keys" {
   expect app.feedback.flickers == [Flicker { at: 0, was: word_for("b"), now: word_for("a") }]
 }
 
-test "learning a word makes its twin flicker, and the rivals follow" {
+test "spelling a word makes its twin flicker, and the rivals follow" {
   var app = app_after("4663 468 468")
   app.start_spelling()
   for letter in [keypad.Letter('g'), 'n', 'u'] { app.spell((edit draft) => draft.choose(letter)) }
@@ -58,19 +58,19 @@ test "stepping through the readings pins each in turn, and goes round" {
 
 test "one key pins, unpins and reopens" {
   var app = app_after("4663")
-  app.toggle()
+  app.pin_unpin_or_reopen()
   type_words(edit app, " 47")
   expect app.pad.text() == "Good is"
   for command in [Command.end(:period), :move(:left), :move(:left)] { app.obey(command) }
-  app.toggle()
+  app.pin_unpin_or_reopen()
   expect app.pad.text() == "Good is"
-  app.toggle()
+  app.pin_unpin_or_reopen()
   expect app.pad.text() == "Home is"
 }
 
 test "a refusal says what to do" {
   var app = app_after("")
-  app.toggle()
+  app.pin_unpin_or_reopen()
   expect helpers.notice_of(app) == "Type a word first."
 }
 

@@ -157,7 +157,7 @@ fn while_writing(edit state: App, key: tui.Key) {
     :char(char) => if keypad.pressed_by(char) is some(pressed) { state.obey(:press(pressed)) }
     :down => state.pin_another(1)
     :up => state.pin_another(-1)
-    :enter => state.toggle()
+    :enter => state.pin_unpin_or_reopen()
     :delete => state.forget()
     :tab => state.browse(0)
     :escape => ui.quit()

@@ -58,7 +58,7 @@ fn Expected.follow(edit self, key: tui.Key, before: App, after: App) {
       edit spelled = @lines[before.pad.line].words[before.pad.focus() else panic("no word")]
       spelled = Typed { digits: spelled.digits, text: plain(draft.word), is_pinned: true }
       @spelled.push_unique(plain(draft.word))
-      @odds.learn(plain(draft.word))
+      @odds.add_spelled(plain(draft.word))
     }
     :browsing(none) => {}
     :browsing(some(at)) => {
@@ -166,7 +166,7 @@ fn Expected.reload(edit self, edit state: App, edit rng: Rng) {
   pieces = model.draw_pieces(edit rng)
   state = saved.decode(lexicon_of(model.prose_of(pieces)), saved.encode(state))
   @odds = Odds.of(pieces)
-  for own in @spelled { @odds.learn(own) }
+  for own in @spelled { @odds.add_spelled(own) }
   @odds.teaching = teaching_in(@lines)
   @lines.retain(line => not line.words.is_empty())
   if @lines.last()?.mark != "" { @lines.push(Line {}) }

@@ -1,4 +1,4 @@
-// What a text teaches: its words, how often each comes, and how often it follows each other word.
+// What a text holds: its words, how often each comes, and how often it follows each other word.
 import ./keypad { Key, key_of }
 import ./prose
 import ./word { Word, matches }
@@ -59,7 +59,7 @@ fn Index.of(words: [Word]) -> Index {
   index
 }
 
-pub fn Corpus.learn(text: Str) -> Corpus {
+pub fn Corpus.of(text: Str) -> Corpus {
   tally = Tally.of(text)
   commonest_first = tally.entries.keys().sorted_by(each => -tally.entries[each].count)
   Corpus { index: Index.of(commonest_first), stems: Stems.of(commonest_first), tally }
@@ -70,7 +70,7 @@ fn Tally.of(text: Str) -> Tally {
   prose.each_token(text, token => {
     place = match token {
       :word(seen) => {
-        tally.count_word(place, seen)
+        tally.add_word(place, seen)
         :after(seen)
       }
       :sentence_end => :opening
@@ -81,7 +81,7 @@ fn Tally.of(text: Str) -> Tally {
   tally
 }
 
-fn Tally.count_word(edit self, place: Place, seen: Word) {
+fn Tally.add_word(edit self, place: Place, seen: Word) {
   next_id = @entries.size
   edit entry = @entries.get_or_insert(seen, Entry { id: next_id })
   entry.count += 1
@@ -154,5 +154,5 @@ fn Corpus.count_among(self, followers: Followers, next: Word) -> PairCount {
   PairCount { seen, out_of: followers.total, kinds: followers.counts.size }
 }
 
-// What the notepad learns if it isn't given a text.
+// The text that's read if no other is given.
 pub const village_text: Str = embed "village.txt"

@@ -15,7 +15,7 @@ pub fn word_for(text: Str) -> Word { Word.parse(text) else panic("{text} isn't a
 
 pub fn text_of(words: [Word]) -> Text { words.map(each => each.text()).join(" ") }
 
-pub fn lexicon_of(text: Str) -> Lexicon { Lexicon.new(Corpus.learn(text)) }
+pub fn lexicon_of(text: Str) -> Lexicon { Lexicon.new(Corpus.of(text)) }
 
 // These share their keys: good, home, gone and hood; book, cook and cool; cat and bat; go and in;
 // he and if.

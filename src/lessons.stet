@@ -56,8 +56,17 @@ pub spec fn pairs_in(words: [Word], previous: Word?, next: Word) -> Int {
 
 pub fn Lessons.new() -> Lessons { Lessons {} }
 
-// Counts a sentence in if `change` is 1, and takes it back out if it's -1.
-pub fn Lessons.count(edit self, text: Corpus, spelled: Set<Word>, words: [Word], change: Int) {
+pub fn Lessons.add(edit self, text: Corpus, spelled: Set<Word>, words: [Word]) {
+  @adjust(text, spelled, words, 1)
+}
+
+// Takes back a sentence that was added.
+pub fn Lessons.take_back(edit self, text: Corpus, spelled: Set<Word>, words: [Word]) {
+  @adjust(text, spelled, words, -1)
+}
+
+// Adds `change` to the counts, for each word and each pair of a sentence.
+fn Lessons.adjust(edit self, text: Corpus, spelled: Set<Word>, words: [Word], change: Int) {
   claim every each: Word {
     @times_used(each) == (old self).times_used(each) + change * uses_in(words, each)
   }
@@ -89,7 +98,7 @@ pub fn Lessons.count(edit self, text: Corpus, spelled: Set<Word>, words: [Word],
     invariant if (old self).agrees_with(text, spelled) { @agrees_with(text, spelled) }
 
     id = @entries.position(seen) else @add_word(seen, text.count(seen) > 0 or spelled.has(seen))
-    @count_pair(text, previous, id, change)
+    @adjust_pair(text, previous, id, change)
     previous = id
   }
 }
@@ -99,7 +108,7 @@ fn Lessons.add_word(edit self, new: Word, is_known: Bool) -> Int {
   @entries.position_or_insert(new, Entry { is_known })
 }
 
-fn Lessons.count_pair(edit self, text: Corpus, previous: Int?, next: Int, change: Int) {
+fn Lessons.adjust_pair(edit self, text: Corpus, previous: Int?, next: Int, change: Int) {
   proved require (previous else 0) < @entries.size
 
   edit uses = @pairs.get_or_insert((previous, next), 0)
@@ -114,7 +123,7 @@ fn Lessons.count_pair(edit self, text: Corpus, previous: Int?, next: Int, change
     none => text.pair(none, @entries.key_at(next)).seen == 0
   }
 
-  @count_follower(previous, change, is_new_kind)
+  @adjust_followers(previous, change, is_new_kind)
 }
 
 spec fn has_same_counts(before: Lessons, after: Lessons) -> Bool {
@@ -128,7 +137,7 @@ spec fn has_same_counts(before: Lessons, after: Lessons) -> Bool {
     }
 }
 
-fn Lessons.count_follower(edit self, previous: Int?, change: Int, is_new_kind: Bool) {
+fn Lessons.adjust_followers(edit self, previous: Int?, change: Int, is_new_kind: Bool) {
   claim has_same_counts(old self, self)
 
   @word_count += change
@@ -163,7 +172,7 @@ pub fn Lessons.set_known(edit self, own: Word, is_known: Bool) {
   for (previous, uses) in places {
     invariant has_same_counts(before, self)
 
-    @count_follower(previous, if is_known { uses } else { -uses }, is_new_kind: true)
+    @adjust_followers(previous, if is_known { uses } else { -uses }, is_new_kind: true)
   }
 }
 

@@ -21,12 +21,12 @@ pub type Lexicon {
   // A word teaches just while it's known.
   claim @lessons.value.agrees_with(@corpus.value, @spelled)
 
-pub fn Lexicon.new(take learned: Corpus) -> Lexicon {
-  Lexicon { corpus: Frozen.of(learned), lessons: Frozen.of(Lessons.new()) }
+pub fn Lexicon.new(take text: Corpus) -> Lexicon {
+  Lexicon { corpus: Frozen.of(text), lessons: Frozen.of(Lessons.new()) }
 }
 
 // Each word and each pair has been counted as often as these sentences have it.
-pub spec fn Lexicon.has_studied(self, sentences: [List<Word>]) -> Bool {
+pub spec fn Lexicon.has_learned_from(self, sentences: [List<Word>]) -> Bool {
   opaque
 
   counted = @lessons.value
@@ -39,19 +39,19 @@ pub spec fn Lexicon.has_studied(self, sentences: [List<Word>]) -> Bool {
     }
 }
 
-// Whatever had been studied still has.
+// Whatever had been learned still has.
 spec fn keeps_lessons(before: Lexicon, after: Lexicon) -> Bool {
   every sentences: List<List<Word>> {
-    if before.has_studied(sentences) { after.has_studied(sentences) }
+    if before.has_learned_from(sentences) { after.has_learned_from(sentences) }
   }
 }
 
 // Learns from these sentences, in place of any that it has learned from before.
-pub fn Lexicon.study(edit self, sentences: [List<Word>]) {
-  claim @has_studied(sentences)
+pub fn Lexicon.learn_from(edit self, sentences: [List<Word>]) {
+  claim @has_learned_from(sentences)
 
   var fresh = Lessons.new()
-  for words in sentences { fresh.count(@corpus.value, @spelled, words, 1) }
+  for words in sentences { fresh.add(@corpus.value, @spelled, words) }
   @lessons = Frozen.of(fresh)
 }
 
@@ -60,8 +60,8 @@ pub fn Lexicon.replace_lesson(edit self, was: [Word], now: [Word]) {
   claim has_replaced(old self, self, was, now)
 
   var changed = @lessons.value
-  changed.count(@corpus.value, @spelled, was, -1)
-  changed.count(@corpus.value, @spelled, now, 1)
+  changed.take_back(@corpus.value, @spelled, was)
+  changed.add(@corpus.value, @spelled, now)
   @lessons = Frozen.of(changed)
 }
 
@@ -78,26 +78,26 @@ spec fn has_replaced(before: Lexicon, after: Lexicon, was: [Word], now: [Word]) 
     }
 }
 
-// Replacing one sentence's lesson comes to the same as studying them all afresh. A sentence that
-// teaches nothing may have been added at the end.
-pub proof fn replacing_is_studying(
+// Replacing one sentence's lesson comes to the same as learning from them all afresh. A sentence
+// that teaches nothing may have been added at the end.
+pub proof fn replacing_is_relearning(
   before: Lexicon,
   after: Lexicon,
   were: [List<Word>],
   are: [List<Word>],
   line: Int,
 ) {
-  require before.has_studied(were), 0 <= line < were.size <= are.size <= were.size + 1
+  require before.has_learned_from(were), 0 <= line < were.size <= are.size <= were.size + 1
   require every other in 0..were.size { other == line or are[other] == were[other] }
   require are.size == were.size or are[were.size].is_empty()
   require has_replaced(before, after, were[line], are[line])
-  claim after.has_studied(are)
+  claim after.has_learned_from(are)
 
   prove are == were.with_item_at(line, are[line]) + are[were.size..]
 }
 
 // Adds a word that she spelled out. It's remembered even if this text has it, as the next may not.
-pub fn Lexicon.learn(edit self, new: Word) {
+pub fn Lexicon.add_spelled(edit self, new: Word) {
   claim @knows(new)
   claim every other: Word { other == new or @count(other) == (old self).count(other) }
   claim keeps_lessons(old self, self)

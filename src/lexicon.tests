@@ -27,13 +27,13 @@ test "surprise follows the counts" {
 
 test "a spelled word is offered first, and no word is offered twice" {
   var known = small_lexicon()
-  for spelled in ["hoof", "good", "hoof", "gnu"] { known.learn(word_for(spelled)) }
+  for spelled in ["hoof", "good", "hoof", "gnu"] { known.add_spelled(word_for(spelled)) }
   expect text_of(known.offers(keys_for("4663"))) == "hoof home good gone hood"
 }
 
 test "forgetting a word leaves her others in order, and the text's own" {
   var known = small_lexicon()
-  for spelled in ["hoof", "goof", "good", "hone"] { known.learn(word_for(spelled)) }
+  for spelled in ["hoof", "goof", "good", "hone"] { known.add_spelled(word_for(spelled)) }
   for forgotten in ["hoof", "good", "home"] { known.forget(word_for(forgotten)) }
   expect text_of(known.offers(keys_for("4663"))) == "goof hone home good gone hood"
 }
@@ -41,7 +41,7 @@ test "forgetting a word leaves her others in order, and the text's own" {
 test "spelling a word that the text has leaves the odds alone" {
   var known = lexicon_of("a")
   before = known.surprise(none, word_for("b"))
-  known.learn(word_for("a"))
+  known.add_spelled(word_for("a"))
   expect known.surprise(none, word_for("b")) == before
 }
 
@@ -50,8 +50,8 @@ type Spelled = good | hood | a | c
 test "any text gives the model's words and odds" (pieces: List<Piece>, spelled: List<Spelled>) {
   var known = lexicon_of(model.prose_of(pieces)), odds = Odds.of(pieces)
   for own in spelled {
-    known.learn(word_for(own.name))
-    odds.learn(own.name)
+    known.add_spelled(word_for(own.name))
+    odds.add_spelled(own.name)
   }
 
   words = ["good", "home", "gone", "hood", "go", "in", "well", "we'll", "a", "b", "c"]
@@ -80,12 +80,12 @@ test "once a word is forgotten, the offers and the odds are as if she had never 
       known.forget(chosen)
       spellings.retain(other => other != chosen)
     } else {
-      known.learn(chosen)
+      known.add_spelled(chosen)
       spellings.push(chosen)
     }
   }
 
-  for own in spellings { unspoiled.learn(own) }
+  for own in spellings { unspoiled.add_spelled(own) }
   expect known.spelled.keys() == unspoiled.spelled.keys()
   words = Respelled.all.map(own => word_for(own.name))
   for next in words {
@@ -103,7 +103,7 @@ fn sentences_of(texts: [Str]) -> List<List<Word>> {
 
 test "a sentence of hers counts as if the text had it three more times" {
   var known = lexicon_of("a b. a b. a. c.")
-  known.study(sentences_of(["b a b"]))
+  known.learn_from(sentences_of(["b a b"]))
   longer = lexicon_of("a b. a b. a. c. b a b. b a b. b a b.")
   (previous, next) = (Word.parse(each(".", "a", "b", "c", "z")), word_for(each("a", "b", "c", "z")))
   expect known.surprise(previous, next) == longer.surprise(previous, next)
@@ -112,7 +112,7 @@ test "a sentence of hers counts as if the text had it three more times" {
 
 test "a word that isn't known teaches nothing, and parts its neighbors as a number does" {
   var known = lexicon_of("a b. c.")
-  known.study(sentences_of(["z b z c", "z"]))
+  known.learn_from(sentences_of(["z b z c", "z"]))
   longer = lexicon_of("a b. c." + " 1 b 1 c.".repeat(3))
   (previous, next) = (Word.parse(each(".", "b", "z")), word_for(each("a", "b", "c", "z")))
   expect known.surprise(previous, next) == longer.surprise(previous, next)
@@ -121,7 +121,7 @@ test "a word that isn't known teaches nothing, and parts its neighbors as a numb
 
 test "her sentences have no say in a guess" {
   var known = small_lexicon()
-  known.study(sentences_of(["good good good good"]))
+  known.learn_from(sentences_of(["good good good good"]))
   expect text_of(known.offers(keys_for("466"))) == "hom"
 }
 
@@ -144,8 +144,8 @@ test "whatever she spells and forgets, a guess follows the model's nearest word"
       known.forget(word_for(own))
       odds.forget(own)
     } else {
-      known.learn(word_for(own))
-      odds.learn(own)
+      known.add_spelled(word_for(own))
+      odds.add_spelled(own)
     }
 
     digits = model.digits_of(draw_branch(edit rng, words[rng.below(words.size)]))
@@ -160,7 +160,7 @@ type Written = good | home | gone | hood | hoof | go | a | b | c
 type Lesson =
   | spell(Written)
   | forget(Written)
-  | study(List<List<Written>>)
+  | learn_from(List<List<Written>>)
   | teach(List<Written>)
   | take_back(u8)
 
@@ -172,15 +172,15 @@ test "whatever came before, the offers and the odds are the model's for what tea
   for step in steps {
     match step {
       :spell(own) => {
-        known.learn(word_for(own.name))
-        odds.learn(own.name)
+        known.add_spelled(word_for(own.name))
+        odds.add_spelled(own.name)
       }
       :forget(own) => {
         known.forget(word_for(own.name))
         odds.forget(own.name)
       }
-      :study(sentences) => {
-        known.study(sentences.map(words => words.map(each => word_for(each.name))))
+      :learn_from(sentences) => {
+        known.learn_from(sentences.map(words => words.map(each => word_for(each.name))))
         odds.teaching = sentences.map(words => words.map(each => copy each.name))
       }
       :teach(words) => {

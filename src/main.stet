@@ -1,6 +1,6 @@
 // eight-key-notepad [TEXT] [--notes FILE]
 //
-// A notepad that's typed on eight keys. It learns its words from TEXT, saves the notes in FILE, and
+// A notepad that's typed on eight keys. It reads its words from TEXT, saves the notes in FILE, and
 // prints them when it ends.
 import cli
 import io
@@ -38,15 +38,15 @@ type State {
   warning: Text? = none,           // why the last save failed
 }
 
-fn learn(file: cli.File?) -> Corpus {
-  given = file else return Corpus.learn(corpus.village_text)
+fn read_corpus(file: cli.File?) -> Corpus {
+  given = file else return Corpus.of(corpus.village_text)
   text = io.read_text(given.path()) catch e { fail Failure { message: "can't read the text: {e}" } }
-  learned = Corpus.learn(text)
-  if learned.word_count() == 0 {
+  found = Corpus.of(text)
+  if found.word_count() == 0 {
     fail Failure { message: "the text has no words in the letters a to z" }
   }
 
-  learned
+  found
 }
 
 fn load(take known: Lexicon, path: Path) -> State {
@@ -124,7 +124,8 @@ fn print_notes(notes: App) {
 }
 
 fn run(options: Options) -> ui.Ending {
-  var state = load(Lexicon.new(learn(options.text)), options.notes?.path() else "notepad.json")
+  var state =
+    load(Lexicon.new(read_corpus(options.text)), options.notes?.path() else "notepad.json")
   ending = run_on_screen(edit state) catch e {
     _ = save(edit state) catch _ {}  // The terminal's failure is the one to report.
     fail e

@@ -60,7 +60,7 @@ pub fn Odds.of(pieces: [Piece]) -> Odds {
 // The text has these words, each as a sentence of its own.
 pub fn Odds.of_words(words: [Text]) -> Odds { Odds { pairs: words.map(word => (".", word)) } }
 
-pub fn Odds.learn(edit self, word: Str) {
+pub fn Odds.add_spelled(edit self, word: Str) {
   if not @knows(word) { @new_words.push(word) }
 }
 

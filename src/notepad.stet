@@ -156,7 +156,7 @@ pub fn Notepad.reread(edit self, known: Lexicon) {
   claim @lessons() == (old self).lessons()
 
   for edit each in @sentences {
-    if each.mark is none { each.reopen(known) }
+    if each.mark is none { each.reread(known) }
   }
 }
 

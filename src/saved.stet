@@ -58,7 +58,7 @@ fn texts(words: [Word]) -> List<Text> { words.map(each => each.text()) }
 // Fails with a json.Error, NotAWord or NotARival.
 pub fn decode(take known: Lexicon, contents: [u8]) -> App {
   notes = json.decode_saved<Notes>(contents)
-  for own in words_from(notes.spelled) { known.learn(own) }
+  for own in words_from(notes.spelled) { known.add_spelled(own) }
   pad = Notepad.restore(notes.sentences.map(each => sentence_from(each)))
   book = Album.restore(
     notes.collected.map(each => rival_from(each)),

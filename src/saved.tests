@@ -68,7 +68,7 @@ test "a rival is loaded only if it has the keys of what was meant" {
 
 test "a spelled word outlasts a visit with a text that has it" {
   var known = small_lexicon()
-  known.learn(word_for("gnu"))
+  known.add_spelled(word_for("gnu"))
   visited = decode(lexicon_of("A gnu."), encode(App.new(known)))
   expect decode(small_lexicon(), encode(visited)).known.knows(word_for("gnu"))
 }

@@ -187,7 +187,7 @@ pub fn Sentence.revise(edit self, known: Lexicon, at: Size, revision: Revision) 
   }
 
   if @slots.is_empty() { @is_aside = false }
-  @slots = reread(known, @slots)
+  @slots = with_likeliest_words(known, @slots)
 }
 
 pub fn Sentence.refusal(self, at: Size, revision: Revision) -> Refusal? {
@@ -201,7 +201,7 @@ pub fn Sentence.refusal(self, at: Size, revision: Revision) -> Refusal? {
   }
 }
 
-fn reread(known: Lexicon, slots: [Slot]) -> List<Slot> {
+fn with_likeliest_words(known: Lexicon, slots: [Slot]) -> List<Slot> {
   claim result.size == slots.size and every at in 0..slots.size { is_kept(slots[at], result[at]) }
   claim is_likeliest(known, result)
 
@@ -270,7 +270,7 @@ fn pinned_to_read(known: Lexicon, slots: [Slot], words: [Word]) -> List<Slot> {
     and every at, slot in slots { matches(words[at], slot.keys) }
   claim has_adopted(slots, result, words) and is_likeliest(known, result)
 
-  var held = reread(known, List.filled_by(slots.size, at => {
+  var held = with_likeliest_words(known, List.filled_by(slots.size, at => {
     slot = slots[at]
     Slot { ..slot, word: words[at], is_pinned: slot.is_pinned or slot.word != words[at] }
   }))
@@ -286,7 +286,7 @@ fn pinned_to_read(known: Lexicon, slots: [Slot], words: [Word]) -> List<Slot> {
     }
 
     held[at] = Slot { ..slots[at], word: words[at], is_pinned: true }
-    held = reread(known, held)
+    held = with_likeliest_words(known, held)
     extra_pins.push(at)
   }
 
@@ -297,7 +297,7 @@ fn pinned_to_read(known: Lexicon, slots: [Slot], words: [Word]) -> List<Slot> {
 
     var freer = copy held
     freer[at].is_pinned = false
-    freer = reread(known, freer)
+    freer = with_likeliest_words(known, freer)
     if first_stray(freer, words) is none { held = freer }
   }
 
@@ -336,7 +336,17 @@ pub fn Sentence.reopen(edit self, known: Lexicon) {
   claim is_likeliest(known, @slots)
 
   @mark = none
-  @slots = reread(known, @slots)
+  @reread(known)
+}
+
+// Chooses the likeliest reading of an unfinished sentence again.
+pub fn Sentence.reread(edit self, known: Lexicon) {
+  proved require @mark is none
+  claim @slots.size == (old @slots).size
+  claim every at in 0..@slots.size { is_kept((old @slots)[at], @slots[at]) }
+  claim is_likeliest(known, @slots)
+
+  @slots = with_likeliest_words(known, @slots)
 }
 
 // Sets the sentence aside, or brings it back.
