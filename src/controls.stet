@@ -8,12 +8,14 @@ import ./promises { keeps_ended, keeps_keys, keeps_open, keeps_pins, keeps_rival
 import ./sentence
 import ./spelling { Spelling }
 
-table command_for(key: tui.Key) -> Command? {
+// The keys that give the notepad a command, while she's writing.
+pub table command_for(key: tui.Key) -> Command? {
   :char(' ') or :char('0') => :space
   :char('.') or :char('1') => :end(:period)
   :char('!')               => :end(:exclamation)
   :char('?')               => :end(:question)
   :char('-')               => :toggle_aside
+  :char(char)              => keypad.pressed_by(char).map(pressed => Command.press(pressed))
   :backspace               => :backspace
   :left                    => :move(:left)
   :right                   => :move(:right)
@@ -154,7 +156,6 @@ fn while_writing(edit state: App, key: tui.Key) {
   if command_for(key) is some(command) { return state.obey(command) }
   match key {
     :char('*' | '#') => state.start_spelling()
-    :char(char) => if keypad.pressed_by(char) is some(pressed) { state.obey(:press(pressed)) }
     :down => state.pin_another(1)
     :up => state.pin_another(-1)
     :enter => state.pin_unpin_or_reopen()

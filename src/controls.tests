@@ -361,50 +361,6 @@ test "whatever is pressed, saved or loaded, the rules hold and the colors are ri
   }
 }
 
-fn after_keys(typed: Str, last: [tui.Key]) -> App {
-  var state = App.new(helpers.small_lexicon())
-  for char in typed.chars {
-    respond(edit state, if char == '\t' { :tab } else { :char(char) })
-  }
-
-  for key in last { respond(edit state, key) }
-  state
-}
-
-fn cursor_after(key: tui.Key) -> (Size, notepad.Spot) {
-  pad = after_keys("2 2.2 2 2 2 2.2.2", [:page_up, :page_up, :left, :left, key]).pad
-  (pad.line, pad.spot)
-}
-
-// The cursor starts on the middle word of the second sentence.
-test cursor_after {
-  :left      => (1, :on(1))
-  :right     => (1, :on(3))
-  :home      => (1, :before(0))
-  :end       => (3, :before(1))
-  :page_up   => (0, :on(1))
-  :page_down => (2, :on(0))
-  :char(' ') => (1, :before(3))
-}
-
-test "a phone's 0, 1 and # do what Space, a full stop and * do" {
-  expect after_keys("4663047146#", []).pad.text() == "Home is.\nGo"
-  expect after_keys("46#", []).mode is :spelling(_)
-}
-
-test "Up and Down go opposite ways, through readings, letters and rivals" {
-  expect after_keys("4663", [:down]).pad.text() == "Gone"
-  expect after_keys("4663", [:up]).pad.text() == "Home"
-  expect after_keys("364*", [:down, :enter]).pad.text() == "Eog"
-  expect after_keys("364*", [:up, :enter]).pad.text() == "Fog"
-  expect after_keys("4663\t", [:down, :down, :up]).mode == :browsing(1)
-}
-
-test "a letter that has been passed can be spelled again" {
-  expect after_keys("364*", [:right, :right, each(:left, :backspace), :down, :enter]).pad.text()
-    == "Dmg"
-}
-
 // Returns a word for these keys, with apostrophes between some of its letters.
 fn draw_word(edit rng: Rng, keys: [keypad.Key]) -> Text {
   var text = ""

@@ -1,24 +1,10 @@
 import ./helpers { keys_for, lexicon_of, small_lexicon, text_of, word_for }
+import ./keyboard { down, enter, tab }
 import ./notepad { Command }
-
-fn type_words(edit state: App, typed: Str) {
-  for char in typed.chars {
-    state.obey(match char {
-      ' ' => :space
-      '.' => :end(:period)
-      else => :press(keys_for("{char}")[0])
-    })
-  }
-}
+import ./window { after }
 
 test "everything comes back but the cursor" {
-  var state = App.new(small_lexicon())
-  type_words(edit state, "843 228.364")
-  state.start_spelling()
-  state.spell((edit draft) => draft.choose('f'))
-  state.finish_spelling()
-  state.browse(0)
-  state.keep_selected()
+  state = after("843 228.364*f{enter}{tab}{enter}").state
   restored = decode(small_lexicon(), encode(state))
   expect restored.pad.sentences == state.pad.sentences and restored.pad.spot == :before(1)
   expect restored.album == state.album and restored.album.kept.size == 1
@@ -26,11 +12,9 @@ test "everything comes back but the cursor" {
 }
 
 test "with another text, only the unpinned words of an unfinished sentence change" {
-  var state = App.new(small_lexicon())
-  type_words(edit state, "4663 364.4663")
-  state.obey(:pin(word_for("hood")))
-  type_words(edit state, "364")
-  expect decode(lexicon_of("Hoof fog."), encode(state)).pad.text() == "Good dog.\nHood fog"
+  window = after("4663 364.4663{down.repeat(3)}364")
+  expect window.line() == "[Hood] dog"
+  expect decode(lexicon_of("Hoof fog."), encode(window.state)).pad.text() == "Good dog.\nHood fog"
 }
 
 test "any notes read back the same" (commands: List<Command>) {

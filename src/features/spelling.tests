@@ -1,6 +1,6 @@
 // Spelling out a word with `*`.
 import ../corpus { village_text }
-import ../keyboard { backspace, down, end, enter, escape, left }
+import ../keyboard { backspace, down, end, enter, escape, left, right }
 import ../window { after, marked_letter }
 
 test "a new word is spelled on the eight keys, and is offered from then on" {
@@ -36,6 +36,10 @@ test "a letter or an apostrophe too many changes nothing, and a notice says why"
   window.press("{down}{enter}")
   expect window.line() == line
   expect after("dont*don't{enter}", village_text).line() == "[Don't]"
+}
+
+test "a letter that has been passed can be spelled again" {
+  expect after("364*{right}{right}{each(left, backspace)}{down}{enter}").notes() == "Dmg"
 }
 
 test "Esc leaves the word as it was" {

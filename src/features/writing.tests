@@ -1,6 +1,10 @@
 // Typing, going back, pinning, and ending or reopening a sentence.
 import ../corpus { village_text }
-import ../keyboard { backspace, ctrl_h, delete, down, enter, home, left, paste, tab, up }
+import ../keyboard {
+  backspace, ctrl_h, delete, down, end, enter, home, left, page_down, page_up, paste, right, tab,
+  up,
+}
+import ../notepad { Spot }
 import ../window { after, yellow }
 
 test "an earlier word flickers into sense, above its keys" {
@@ -97,4 +101,33 @@ test "Backspace goes back into an ended sentence, which can be reopened for anot
   expect window.status() == "This sentence has ended. Enter reopens it."
   window.press("{enter}?")
   expect window.notes() == "Home is?" and window.pane() == ["collected: Good is?"]
+}
+
+fn cursor_after(key: Str) -> (Size, Spot) {
+  pad = after("2 2.2 2 2 2 2.2.2{page_up}{page_up}{left}{left}{key}").state.pad
+  (pad.line, pad.spot)
+}
+
+// The cursor starts on the middle word of the second sentence.
+test cursor_after {
+  left      => (1, :on(1))
+  right     => (1, :on(3))
+  home      => (1, :before(0))
+  end       => (3, :before(1))
+  page_up   => (0, :on(1))
+  page_down => (2, :on(0))
+  " "       => (1, :before(3))
+}
+
+test "a phone's 0, 1 and # do what Space, a full stop and * do" {
+  expect after("4663047146#").notes() == "Home is.\nGo"
+  expect after("46#").state.mode is :spelling(_)
+}
+
+test "Up and Down go opposite ways, through readings, letters and rivals" {
+  expect after("4663{down}").notes() == "Gone"
+  expect after("4663{up}").notes() == "Home"
+  expect after("364*{down}{enter}").notes() == "Eog"
+  expect after("364*{up}{enter}").notes() == "Fog"
+  expect after("4663{tab}{down}{down}{up}").state.mode == :browsing(1)
 }
