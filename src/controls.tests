@@ -3,7 +3,7 @@
 // cursor and the mode are taken from the program.
 import random { Rng }
 import extra/tui { Style }
-import ./helpers { lexicon_of, notice_of }
+import ./helpers { check_against_model, lexicon_of, notice_of }
 import ./model { Odds, digits_of }
 import ./page
 import ./saved
@@ -216,12 +216,7 @@ fn Expected.check(edit self, state: App) {
   // "Odds" and "Known words", for the cursor's sentence. The model has no memory of past keys.
   var previous = "."
   for next in current {
-    shown = helpers.word_for(next.text)
-    offers = state.known.offers(shown.keys()).filter(offer => state.known.knows(offer))
-    expect offers.map(offer => plain(offer)) == @odds.words_for(next.digits)
-    expect state.known.uses(shown) == @odds.uses(next.text)
-    exact = -1000.0 * @odds.chance(previous, next.text).log2()
-    expect (F64(state.known.surprise(Word.parse(previous), shown)) - exact).abs() < 0.501
+    check_against_model(state.known, @odds, next.text, after_each: [previous])
     previous = next.text
   }
 }

@@ -1,8 +1,9 @@
-// Short ways to write keys and words in tests.
+// Short ways to write keys and words in tests, and checks that several modules' tests share.
 import ./app { App }
 import ./corpus { Corpus }
 import ./keypad { Key }
 import ./lexicon { Lexicon }
+import ./model { Odds }
 import ./sentence { Sentence }
 import ./word { Word }
 import ./wording
@@ -52,4 +53,20 @@ pub fn total_surprise(known: Lexicon, words: [Word]) -> Int {
 pub fn every_reading(choices: [List<Word>]) -> List<List<Word>> {
   [first, ..] = choices else return [[]]
   every_reading(choices[1..]).flat_map(rest => first.map(one => [one] + rest))
+}
+
+// The program rounds a surprise to a whole thousandth of a bit, and floats add a little to that.
+const rounding_error = 0.501
+
+// Compares what's offered for a word's keys, its uses, and its odds after each of some other words,
+// where "." is the start of a sentence.
+pub fn check_against_model(known: Lexicon, odds: Odds, next: Str, after_each: [Str]) {
+  wanted = word_for(next)
+  offers = known.offers(wanted.keys()).filter(offer => known.knows(offer))
+  expect offers.map(offer => offer.text().lower_ascii()) == odds.words_for(model.digits_of(next))
+  expect known.uses(wanted) == odds.uses(next)
+  for previous in after_each {
+    exact = -1000.0 * odds.chance(previous, next).log2()
+    expect (F64(known.surprise(Word.parse(previous), wanted)) - exact).abs() < rounding_error
+  }
 }

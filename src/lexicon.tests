@@ -1,5 +1,5 @@
 import random { Rng }
-import ./helpers { keys_for, lexicon_of, small_lexicon, text_of, word_for }
+import ./helpers { check_against_model, keys_for, lexicon_of, small_lexicon, text_of, word_for }
 import ./model { Odds, Piece }
 
 test "every known word for the keys is offered, commonest first" {
@@ -56,13 +56,7 @@ test "any text gives the model's words and odds" (pieces: List<Piece>, spelled: 
 
   words = ["good", "home", "gone", "hood", "go", "in", "well", "we'll", "a", "b", "c"]
   for next in words {
-    offers = known.offers(word_for(next).keys()).filter(offer => known.knows(offer))
-    expect offers.map(offer => offer.text()).sorted()
-      == odds.words_for(model.digits_of(next)).sorted()
-    for previous in [".", "good", "hood", "in", "we'll", "a"] {
-      exact = -1000.0 * odds.chance(previous, next).log2()
-      expect (F64(known.surprise(Word.parse(previous), word_for(next))) - exact).abs() < 0.501
-    }
+    check_against_model(known, odds, next, after_each: [".", "good", "hood", "in", "we'll", "a"])
   }
 }
 
@@ -195,13 +189,7 @@ test "whatever came before, the offers and the odds are the model's for what tea
   }
 
   for next in Written.all.map(each => each.name) {
-    offers = known.offers(word_for(next).keys()).filter(offer => known.knows(offer))
-    expect offers.map(offer => offer.text()) == odds.words_for(model.digits_of(next))
-    expect known.uses(word_for(next)) == odds.uses(next)
-    for previous in [".", "good", "hood", "hoof", "go", "a"] {
-      exact = -1000.0 * odds.chance(previous, next).log2()
-      expect (F64(known.surprise(Word.parse(previous), word_for(next))) - exact).abs() < 0.501
-    }
+    check_against_model(known, odds, next, after_each: [".", "good", "hood", "hoof", "go", "a"])
   }
 }
 
