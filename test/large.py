@@ -1,25 +1,16 @@
 #!/usr/bin/env python3
 """Runs the built program, $PROGRAM, on a large text, long notes and a very long sentence."""
-import fcntl
 import json
-import os
-import pty
 import random
-import string
-import struct
-import subprocess
-import termios
 import time
+
+from helpers import DELETE, DOWN, ESCAPE, LEFT, TAB
+from helpers import Notepad, draw_vocabulary, write_notes, write_text
 
 # Two million words, of 50,000 kinds. Short ones share their keys with dozens of others.
 random.seed(8)
-vocabulary = [
-    "".join(random.choices(string.ascii_lowercase, k=random.randint(3, 9))) for _ in range(50_000)
-]
-with open("text.txt", "w") as file:
-    for _ in range(200_000):
-        file.write(" ".join(random.choices(vocabulary, k=10)) + ".\n")
-    file.write("The cook went home. " * 50)
+vocabulary = draw_vocabulary(50_000, shortest=3, longest=9)
+write_text(vocabulary, 200_000, ending="The cook went home. " * 50)
 
 
 def sentence(size):
@@ -37,34 +28,19 @@ long = sentence(500)
 long_words = [word["text"] for word in long["words"]]
 kept.insert(0, {"words": long_words, "meant": long_words, "wit": 0})
 spelled = sorted(set(vocabulary))[:500]
-with open("notepad.json", "w") as file:
-    sentences = ended + [long]
-    json.dump({"sentences": sentences, "spelled": spelled + ["cook"], "collected": [], "kept": kept}, file)
-
-keyboard, terminal = pty.openpty()
-fcntl.ioctl(terminal, termios.TIOCSWINSZ, struct.pack("4H", 24, 80, 0, 0))
-started = time.monotonic()
-program = subprocess.Popen([os.environ["PROGRAM"], "text.txt"], stdin=terminal, stdout=terminal)
-os.close(terminal)
-
-screen = b""
-while b"Rivals" not in screen:
-    screen += os.read(keyboard, 65536)
-ready = time.monotonic()
+write_notes(ended + [long], spelled + ["cook"], kept)
 
 # The long sentence was read again as it was loaded, so she takes its old words from the bottom of
 # the pane. She types on, goes back to "cook" and forgets it, and then ends the sentence.
-left, down, delete = "\x1b[D", "\x1b[B", "\x1b[3~"
-keys = ["\t", *[down] * 510, " ", *"843 2665 9368 4663", left, left, delete, ".", "\x1b"]
-os.write(keyboard, "".join(keys).encode())
-try:
-    while os.read(keyboard, 65536):
-        pass
-except OSError:
-    pass  # On Linux, this is how a read says that the program has closed the terminal.
+keys = [TAB, *[DOWN] * 510, " ", *"843 2665 9368 4663", LEFT, LEFT, DELETE, ".", ESCAPE]
+with Notepad() as notepad:
+    notepad.wait_for("Rivals")
+    ready = time.monotonic()
+    notepad.press("".join(keys))
+    assert notepad.wait_for_exit() == 0
 
-assert program.wait() == 0
-print(f"{ready - started:.1f} s to start, {(time.monotonic() - ready) / len(keys):.3f} s a key")
+each_key = (time.monotonic() - ready) / len(keys)
+print(f"{ready - notepad.started:.1f} s to start, {each_key:.3f} s a key")
 
 with open("notepad.json") as file:
     notes = json.load(file)
