@@ -1,6 +1,6 @@
 # Eight Key Notepad
 
-A toy notepad that's typed on eight keys, each of which stands for several letters. It learns words and word pairs from a text and from the sentences that you end, and shows the likeliest reading of your whole unfinished sentence, so earlier words flicker into sense as you go on. `4663` is "Good", until ` 47` makes it "Home is". A side pane collects the funniest things that you might have meant.
+This is a toy notepad for anyone who's curious about tiny keyboards. You type on a phone's eight keys, each of which stands for several letters, and it shows the likeliest reading of your whole unfinished sentence. So earlier words flicker into sense as you go on. A side pane collects the rivals, which are the funniest other things that you might have meant.
 
     ╭ Eight Key Notepad ───────────────────────────╮╭ Rivals ──────────────────────╮
     │ We went to the pub for a pint.               ││ This sentence                │
@@ -12,13 +12,21 @@ A toy notepad that's typed on eight keys, each of which stands for several lette
     │  bed  bee  add                               ││ · We went to the pub for a   │
     ╰──────────────────────────────────────────────╯│   riot.                      │
 
-## Running it
+## A first example
+Build the program and start it, in a terminal:
 
     stet build
-    tmp/main                                 # learns from a short built-in text
-    tmp/main README.md --notes diary.json    # learns from any UTF-8 text, and a novel works best
+    tmp/main --notes diary.json
 
-Your notes, your own words and your rivals are saved as you write, in notepad.json unless you name another file. They're there the next time, and the notes and the kept rivals are printed when you quit.
+1. Type `4663`. The page reads "Good".
+2. Press Space, and type `47`. Now it reads "Home is", and the pane offers "Good is".
+3. Type `.` to end the sentence.
+4. Press Esc to quit. The program prints `Home is.`, and the sentence is saved in diary.json for next time.
+
+## Writing with it
+The notepad takes its words and word pairs from a short built-in text. To use another, name any UTF-8 file, as in `tmp/main novel.txt`. A novel works best.
+
+Your notes, your own words and your rivals are saved as you write, in notepad.json unless `--notes` names another file. The notes and the kept rivals are printed when you quit.
 
 | Key | What it does |
 |-|-|
@@ -38,14 +46,6 @@ Your notes, your own words and your rivals are saved as you write, in notepad.js
 
 A word is cyan while it can still change, magenta when it just has, yellow and underlined when it's pinned, and red when it's only a guess. A guess follows the known word whose keys agree with yours for longest, whether the text has it or you spelled it.
 
-## Limits
-- The keys type only the letters a to z, and accents in the text are ignored. A word with any other letter, such as ß, æ or ø, is passed over, so it's never offered.
-- A word can't end in an apostrophe.
-- Alt with a key counts as Esc and then that key, so it can quit.
-- Nothing more is saved while another program's change is in the notes file.
-- The end of a rival that's taller than the pane can't be seen.
-- The text must be UTF-8 with LF or CRLF line ends, and a word that's hyphenated across lines counts as two.
-
 ## Taking a rival
 If the pane has the sentence that you meant, press Tab, choose it, and press Space or `0`. The cursor's sentence then reads as the rival does, and you're back to writing where you were. The words that change are pinned, and any other is pinned only if it would change without that. The rival's mark isn't taken.
 
@@ -58,47 +58,37 @@ Only words that the text has, or that you've spelled and not forgotten, are lear
 
 Reopening a sentence takes back what it taught. To keep a silly sentence without meeting it again, press `-` in it, before or after you end it. It's then shown with `~` before it, and teaches nothing until you press `-` again. That lasts through a restart, unless you erase all its words, and the `~` isn't printed when you quit.
 
+## Limits
+- The keys type only the letters a to z, and accents in the text are ignored. A word with any other letter, such as ß, æ or ø, is passed over, so it's never offered.
+- A word can't end in an apostrophe.
+- Alt with a key counts as Esc and then that key, so it can quit.
+- Nothing more is saved while another program's change is in the notes file.
+- The end of a rival that's taller than the pane can't be seen.
+- The text must be UTF-8 with LF or CRLF line ends, and a word that's hyphenated across lines counts as two.
+
 ## What's proved
-These hold after any key, while you're writing, spelling or looking at the rivals.
+`stet prove` shows that these rules hold after any key.
 
-1. **Words match their keys.** Every word in a sentence, among its readings, being spelled or in one of its rivals has exactly one letter for each of its keys, and that letter is on that key. A collected or kept rival has the keys of the words that were meant, even if it came from the file. Only one of the eight keys or Backspace changes a word's keys, and only at the cursor.
-2. **Every unfinished sentence shows its likeliest reading.** No way of changing its unpinned words to known ones with the same keys has better odds. Every known word is offered for its keys, and an unpinned word is a guess only if there's none. That the known words and the odds of each pair are those of the text and your sentences is only tested.
-3. **A pinned word stays pinned, in its own place.** Only ↑, ↓ or Enter can change one, and only the one at the cursor. ↑ and ↓ can put a known word in its place, but never a guess. The rivals under "This sentence" leave it alone too.
-4. **An ended sentence keeps its words, pins and mark,** unless you press Enter with the cursor in it. Only `.`, `1`, `!` or `?` ends one, and only the one with the cursor.
-5. **A kept rival stays,** unless you press Backspace or Delete in the pane, with a rival that has its words selected.
-6. **A word that you spelled stays on offer,** unless you press Delete on it while you're writing. No other word is ever forgotten. Rules 2 to 5 hold for that Delete too, so it changes no pinned word, ended sentence or kept rival.
-7. **Only the sentences that teach now are counted.** Each word and pair is counted exactly as often as those sentences have it, whatever you did before, and only while its words are known. Two parts are only tested: that the sentences that teach are the ended ones that aren't set aside, and how the counts become odds and the readings' order.
-8. **Learning never makes a word known, and never loses one.** Only spelling and Delete change which words are known. Rules 2 to 5 hold for ending, reopening and `-` too.
-9. **Only `-` sets a sentence aside or brings it back,** and only the one with the cursor, though one that loses its last word is no longer aside.
-10. **A rival is taken whole, or not at all.** In the pane, Space or `0` takes the selected rival if the cursor's sentence has words, the rival has the same keys, and no pinned word or ended sentence would change. If not, your notes don't change and you stay on the rival. Once it's taken, the sentence has the rival's words, those that changed are pinned, and you're back to writing. A sentence that already reads that way is left as it is. That the other words gain no needless pin is only tested.
-11. **Taking a rival changes only the cursor's sentence.** The keys that you pressed, the cursor, the other sentences and the collected and kept rivals stay as they are.
-12. **While you're spelling, Backspace returns you to the letter that you just typed,** even the last. A letter that's on the marked key takes that place and moves you one on, and Backspace or ← moves you one back without changing the word. Past the last letter, no key changes the spelling's word. The notice there is only tested.
-13. **Only Tab, Esc or taking a rival returns you from the pane to writing.** Tab and Esc always do, and with no rival selected, no other key does anything. That none is selected just when the pane is empty is only tested.
+- Every word in a sentence, its readings, a spelling or its rivals matches the keys that were pressed for it. A collected or kept rival has the keys of the words that were meant. Only one of the eight keys or Backspace changes a word's keys.
+- Every unfinished sentence shows the reading that has the best odds, among the known words that fit its keys and pins. An unpinned word is a guess only if no known word fits.
+- A pinned word changes only if you press ↑, ↓ or Enter on or beside it, and the arrows never put a guess in its place.
+- Only a mark ends a sentence. It then keeps its words, pins and mark until you press Enter in it.
+- A kept rival stays until you press Backspace or Delete with a rival that has its words selected.
+- Only spelling and Delete change which words are known, and Delete forgets only a word that you spelled, at the cursor.
+- Each known word and pair is counted exactly as often as the sentences that teach now have it. Only `-` sets a sentence aside, and only `-` or erasing its words undoes that.
+- The rivals under "This sentence" are never out of date, leave your pins alone and add no guess.
+- The selected rival is taken whole if it can be, and otherwise your notes don't change. Taking it never changes your keys, the cursor or another sentence.
+- Only Tab, Esc or taking a rival returns you from the pane to writing.
+- While you're spelling, Backspace returns you to the letter that was just accepted. Past the last letter, no key changes the word.
 
-In rules 5 and 10, it's only tested that the selected rival is the one that you moved to in the pane.
-
-The word that you pin, spell or forget is one that the cursor is on or beside, and a sentence that has words always has one. That it's the earlier of two neighbors is only tested.
-
-Four actions are proved to do their jobs. That pressing a key sets off the right action is only tested.
-- Typing in an unfinished sentence adds the key to the word at the cursor, or starts a new word.
-- Ending a sentence freezes the very words that were showing.
-- Forgetting takes the word at the cursor out of the words that you spelled.
-- Setting aside works on any sentence that has words, and leaves them and the cursor alone.
-
-The rivals under "This sentence" are always those of the cursor's sentence as it is now, and each of their words is either the sentence's own or a known one.
-
-When you start again, even with another text, rules 1, 2 and 7 still hold, and the pins, ended sentences, what's set aside and the kept rivals stay as they were loaded. Saving the file and loading it are only tested.
-
-The proofs don't cover reading the keyboard or drawing the screen, and they don't rule out a panic (an internal error). Indexes and sums that aren't proved safe are checked as it runs.
+The proofs don't rule out a panic, which is an internal error.
 
 ## What's only tested
-- **From a text to a reading.** Drawn texts are compared with a slow model that shares no code with the program: their words, the odds of their pairs, and the reading around any pins.
-- **That each key does its job.** Rules 3 to 6, 8 and 9 only say what a key can't do. Drawn keys are pressed, with saving and loading in between, and each word's keys, the pins, your own words, the rules above and the page's colors are checked after every one. Where the cursor goes, and which reading or letter comes next, are tested by examples.
-- **That a forgotten word leaves no trace.** After drawn spellings and forgettings, the offers, their order and the odds are compared with those of a notepad that never had the word.
-- **That the odds depend only on what teaches now.** After drawn lessons, reopenings, spellings and forgettings, the offers, their order and the odds are compared with those of the slow model, which works them out afresh each time. So they are after each drawn key.
-- **That a guess follows the nearest known word.** Guesses are compared with the slow model's, after drawn spellings and forgettings of long words that begin alike, and after each drawn key.
-- **That invisible characters lose no word.** Each of Unicode's format characters but U+200B, which parts words, is tried at every place in a sample text. Drawn texts are read with each kind of apostrophe.
-- **That the selected rival is in view.** After drawn resizes and keys, it shows whole or fills the pane from its start, in any window of at least 20 columns and 3 rows.
-- **That taking a rival adds no needless pin.** With drawn texts, pins and rivals, a word that didn't change has gained a pin only if unpinning it changes the reading. The notice for a rival that can't be taken is tested too.
-- **Speed.** With 10,000 ended sentences of ten words and a text as long as a novel that has a word of 200,000 letters, a script checks that it starts within a second, and that typing, ending, reopening, `-`, spelling, Delete and taking a rival each take under a tenth of one.
-- **The rest:** which rivals are found, how they rank and which is collected, that a word comes out as you spell it, the screen, and the file. That includes a kill, a failing disk, another program changing the file, and two copies that save at once.
+`stet test --scripts` checks the rest, by examples and with random texts and keys.
+
+- **The odds.** The words that are found in a text, their odds and order, which sentences teach, and the word that a guess follows are compared with a slow model that shares no code with the program.
+- **What each key does.** The proofs mostly say what a key can't do. Tests check that it does its job, where the cursor and the pane's selection go, and that a word comes out as you spell it.
+- **The rivals.** Tests check which are found and collected, how they rank, and that taking one adds no needless pin.
+- **The keyboard and the screen.** That includes the notices and the colors. The selected rival is tested to stay in view in any window of at least 20 columns and 3 rows.
+- **Saving and loading.** That includes a kill, a failing disk, another program changing the file, and two copies that save at once.
+- **Speed.** With 10,000 ended sentences and a text as long as a novel, it has to start within a second. Typing, ending, reopening, `-`, spelling, Delete and taking a rival each have to take under a tenth of a second.
